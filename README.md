@@ -1,0 +1,3 @@
+# pca
+
+Principal component analysis for Stet programs. SPEC.md says what it's for.
