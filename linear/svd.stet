@@ -1,0 +1,45 @@
+// The part of a singular value decomposition that principal components need: the singular values
+// and the right singular vectors.
+
+import ./jacobi
+import ./vectors
+
+// A direction with less than this fraction of the first one's spread is taken for rounding noise.
+// The decomposition is far more exact, but data that was itself computed, such as a temperature
+// in kelvins beside the same one in degrees, carries larger errors.
+pub const noise_ratio = 1e-10
+
+// `direction` is a unit vector, and `value` is the length of the matrix times it.
+pub data Singular { value: F64, direction: List<F64> }
+
+// Returns the singular values that aren't noise, largest first. The rows have to be equally long,
+// and their numbers finite. A value that's too large for an F64 is infinite.
+pub fn decompose(take rows: List<List<F64>>) -> List<Singular> {
+  largest = vectors.largest_magnitude(rows.map(row => vectors.largest_magnitude(row)))
+
+  // Scaling by a power of two is exact, and keeps the squares in range.
+  (_, exponent) = largest.frexp()
+  for edit row in rows {
+    for edit number in row { number = number.ldexp(-exponent) }
+  }
+
+  var singulars = by_rotations(rows)
+  for edit singular in singulars { singular.value = singular.value.ldexp(exponent) }
+  singulars
+}
+
+fn by_rotations(take rows: List<List<F64>>) -> List<Singular> {
+  jacobi.make_perpendicular(edit rows)
+
+  lengths = rows.map(row => vectors.length(row))
+  noise = noise_ratio * vectors.largest_magnitude(lengths)
+  var singulars = List<Singular>()
+  for i, value in lengths {
+    if value > noise {
+      singulars.push(Singular { value, direction: rows[i].map(x => x / value) })
+    }
+  }
+
+  singulars.sort_by(singular => -singular.value)
+  singulars
+}

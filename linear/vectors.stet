@@ -1,0 +1,22 @@
+// Small operations on lists of floats.
+
+import math
+
+// Returns the largest absolute value, or 0 if there are no numbers.
+pub fn largest_magnitude(numbers: [F64]) -> F64 {
+  var largest = 0.0
+  for number in numbers { largest = max(largest, number.abs()) }
+  largest
+}
+
+// Returns the Euclidean length. It's right even where the squares would overflow or underflow.
+pub fn length(vector: [F64]) -> F64 {
+  largest = largest_magnitude(vector)
+  if largest == 0.0 { return 0.0 }
+  largest * math.sum_of(vector, x => (x / largest) * (x / largest)).sqrt()
+}
+
+expect length([]) == 0.0
+expect length([3.0, -4.0]) == 5.0
+expect length([3e200, -4e200]).is_near(5e200, 1e185)
+expect length([3e-200, -4e-200]).is_near(5e-200, 1e-215)
