@@ -1,0 +1,81 @@
+// Checks what a caller passes in, and says what's wrong with it.
+
+// Why a row was refused. Positions count from 0.
+pub type RowProblem = wrong_size(expected: Int, found: Int) | not_finite(position: Int)
+
+// Why a table was refused. Rows count from 0.
+pub type TableProblem =
+  | no_columns
+  | repeated_name(Text)
+  | too_few_rows(Int)
+  | bad_row(row: Int, problem: RowProblem)
+  | share_out_of_range
+  | spread_out_of_range
+
+RowProblem is Shown {
+  fn text(self) -> Text {
+    match self {
+      :wrong_size(expected, found) =>
+        "expected {expected.with_noun("value", "values")}, but found {found}"
+      :not_finite(position) => "value {position} isn't a finite number"
+    }
+  }
+}
+
+TableProblem is Shown {
+  fn text(self) -> Text {
+    match self {
+      :no_columns => "the table has no columns"
+      :repeated_name(name) => "two columns are named \"{name}\""
+      :too_few_rows(count) =>
+        "it takes at least 2 rows to measure variation, but the table has {count}"
+      :bad_row(row, problem) => "row {row}: {problem}"
+      :share_out_of_range => "the share to preserve has to be above 0 and at most 1"
+      :spread_out_of_range => "the table's spread is too large or too small for 64-bit floats"
+    }
+  }
+}
+
+pub spec fn is_row(row: [F64], width: Int) -> Bool {
+  row.size == width and every value in row { value.is_finite() }
+}
+
+pub spec fn is_table(rows: [List<F64>], names: [Text]) -> Bool {
+  names.size >= 1
+    and rows.size >= 2
+    and (every row in rows { is_row(row, names.size) })
+    and every i in 0..names.size {
+      every j in 0..i { names[i] != names[j] }
+    }
+}
+
+pub fn check_row(row: [F64], width: Size) fails RowProblem {
+  claim succeeds == is_row(row, width)
+
+  if row.size != width { fail :wrong_size(width, row.size) }
+  if row.find_where(value => not value.is_finite()) is some(position) { fail :not_finite(position) }
+}
+
+pub fn check_table(rows: [List<F64>], names: [Text]) fails TableProblem {
+  claim succeeds == is_table(rows, names)
+
+  if names.is_empty() { fail :no_columns }
+
+  // Results refer to columns by name, so a repeated one would be ambiguous.
+  var seen = Set<Text>()
+  for at, name in names {
+    invariant every earlier in seen { names[..at].has(earlier) }
+
+    if seen.has(name) { fail :repeated_name(name) }
+    seen.add(name)
+  }
+
+  if rows.size < 2 { fail :too_few_rows(rows.size) }
+  for index, row in rows {
+    check_row(row, names.size) catch problem { fail :bad_row(index, problem) }
+  }
+}
+
+pub fn check_share(share: F64) fails TableProblem {
+  if not (0.0 < share <= 1.0) { fail :share_out_of_range }
+}

@@ -1,0 +1,25 @@
+test rank {
+  [0.1, -0.9, 0.4], 2               => [1, 2]
+  [0.1, -0.9, 0.4], 9               => [1, 2, 0]
+  [0.1, -0.9, 0.4], 0               => []
+  [0.5, -0.5, 0.7], 3               => [2, 0, 1]
+  [0.5, 0.5 + 1e-12, 0.5 + 1e-6], 3 => [2, 0, 1]
+}
+
+expect oriented([-0.6, 0.8]) == [-0.6, 0.8]
+expect oriented([0.6, -0.8]) == [-0.6, 0.8]
+expect oriented([-0.5, 0.5]) == [0.5, -0.5]
+expect oriented([0.5, -0.5 - 1e-12]) == [0.5, -0.5 - 1e-12]
+
+type Weights = List<i8> where 1 <= it.size <= 8
+
+test "a direction and its opposite are oriented alike" (steps: Weights) {
+  weights = steps.map(step => F64(step) / 128.0)
+  expect oriented(weights) == oriented(weights.map(weight => -weight))
+}
+
+test "ranking agrees with a stable sort by size" (steps: Weights) {
+  weights = steps.map(step => F64(step) / 128.0)
+  positions = List.filled_by(weights.size, i => i)
+  expect rank(weights, weights.size) == positions.sorted_by(i => -weights[i].abs())
+}
