@@ -15,3 +15,10 @@
 7. Bad input is refused with a reason. I never get a NaN or an infinity in place of an answer.
 
 ## Other rules
+- Variances and standard deviations are the sample ones, which divide by one less than the number of rows.
+- Components that fall short of the requested share by 1e-12 or less count as reaching it, so that rounding doesn't add one. A share of 1 gets no such slack.
+- A direction with under 1e-10 of the first one's standard deviation is rounding noise. It's never kept, even for a share of 1, and isn't in `all_shares`.
+- A table whose columns are all constant gives a model with no components.
+- Weights whose sizes differ by 1e-9 or less are tied.
+- If two components have the same variance, any perpendicular pair in their plane is as right as another. Which pair comes back, and so rule 4, then depends on the rows' order.
+- A table is refused as `spread_out_of_range` if a column's spread or a kept component's variance doesn't fit a 64-bit float. Without scaling, that takes a spread above about 1e154 or below 1e-154.

@@ -21,7 +21,7 @@ pub type Column {
 
 // Measures a column of finite values. Returns none if their spread overflows an F64, or is too
 // close to 0 for one to hold its digits.
-pub fn measure(name: Str, values: [F64], scaling: Scaling) -> Column? {
+internal fn measure(name: Str, values: [F64], scaling: Scaling) -> Column? {
   require values.size >= 2
   claim if result is some(column) {
     column.name == name and column.is_constant == values.all(value => value == values[0])
@@ -49,11 +49,11 @@ pub fn measure(name: Str, values: [F64], scaling: Scaling) -> Column? {
 pub fn Column.mean(self) -> F64 { @origin + @offset }
 
 // Centers and scales a value. A constant column is set aside, so its values all become 0.
-pub fn Column.standardize(self, value: F64) -> F64 {
+internal fn Column.standardize(self, value: F64) -> F64 {
   if @is_constant { 0.0 } else { ((value - @origin) - @offset) / @scale }
 }
 
 // Undoes `standardize`. A constant column gives back its constant.
-pub fn Column.restore(self, standardized: F64) -> F64 {
+internal fn Column.restore(self, standardized: F64) -> F64 {
   if @is_constant { @origin } else { @origin + (@offset + standardized * @scale) }
 }

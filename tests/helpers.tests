@@ -1,0 +1,28 @@
+import random
+
+pub type Height = Int where 2 <= it <= 14
+pub type Width = Int where 1 <= it <= 8
+pub type Percent = Int where 1 <= it <= 100
+
+pub fn names_for(width: Int) -> List<Text> { List.filled_by(width, at => "c{at}") }
+
+// Returns a table whose columns partly follow a common factor, each at its own size and offset.
+pub fn random_table(seed: u32, height: Int, width: Int) -> List<List<F64>> {
+  var rng = random.new(seed)
+  shapes = List.filled_by(width, _ => (2.0 * rng.normal(), rng.normal().exp(), 20.0 * rng.normal()))
+  List.filled_by(height, _ => {
+    factor = rng.normal()
+    shapes.map(((pull, size, offset)) => offset + size * (pull * factor + rng.normal()))
+  })
+}
+
+pub fn dot(a: [F64], b: [F64]) -> F64 {
+  var total = 0.0
+  for at, x in a { total += x * b[at] }
+  total
+}
+
+pub fn expect_near(actual: [F64], expected: [F64], tolerance: F64) {
+  expect actual.size == expected.size
+  for at, value in actual { expect value.is_near(expected[at], tolerance) }
+}
