@@ -1,7 +1,10 @@
 // Checks what a caller passes in, and says what's wrong with it.
 
 // Why a row was refused. Positions count from 0.
-pub type RowProblem = wrong_size(expected: Int, found: Int) | not_finite(position: Int)
+pub type RowProblem =
+  | wrong_size(expected: Int, found: Int)
+  | not_finite(position: Int)
+  | too_large  // The answer would overflow an F64.
 
 // Why a table was refused. Rows count from 0.
 pub type TableProblem =
@@ -18,6 +21,7 @@ RowProblem is Shown {
       :wrong_size(expected, found) =>
         "expected {expected.with_noun("value", "values")}, but found {found}"
       :not_finite(position) => "value {position} isn't a finite number"
+      :too_large => "the answer is too large for 64-bit floats"
     }
   }
 }

@@ -24,6 +24,7 @@ test message {
   :too_few_rows(1)               => "it takes at least 2 rows to measure variation, but the table has 1"
   :bad_row(4, :wrong_size(3, 2)) => "row 4: expected 3 values, but found 2"
   :bad_row(4, :not_finite(0))    => "row 4: value 0 isn't a finite number"
+  :bad_row(4, :too_large)        => "row 4: the answer is too large for 64-bit floats"
   :share_out_of_range            => "the share to preserve has to be above 0 and at most 1"
   :spread_out_of_range           => "the table's spread is too large or too small for 64-bit floats"
 }

@@ -2,6 +2,7 @@
 
 pub module
 
+import math
 import ./columns
 import ./input
 import ./linear/svd
@@ -89,4 +90,41 @@ pub fn Model.kept_share(self) -> F64 {
 // The names of the columns that were set aside because they never varied, in the table's order.
 pub fn Model.constant_columns(self) -> List<Text> {
   @columns.filter(column => column.is_constant).map(column => column.name)
+}
+
+// Compresses a row to its coordinate along each component. The row is centered and scaled as the
+// training rows were.
+pub fn Model.project(self, row: [F64]) -> List<F64> fails RowProblem {
+  input.check_row(row, @columns.size)
+  refuse_overflow(@coordinates_of(@standardize(row)))
+}
+
+// Turns coordinates back into a whole row in the table's own units, constant columns included.
+pub fn Model.rebuild(self, coordinates: [F64]) -> List<F64> fails RowProblem {
+  input.check_row(coordinates, @components.size)
+  point = @point_at(coordinates)
+  refuse_overflow(List.filled_by(@columns.size, at => @columns[at].restore(point[at])))
+}
+
+fn Model.standardize(self, row: [F64]) -> List<F64> {
+  List.filled_by(@columns.size, at => @columns[at].standardize(row[at]))
+}
+
+// A point is a row that has been centered and scaled.
+fn Model.coordinates_of(self, point: [F64]) -> List<F64> {
+  @components.map(component => math.dot(component.weights, point))
+}
+
+fn Model.point_at(self, coordinates: [F64]) -> List<F64> {
+  var point = List.filled(@columns.size, 0.0)
+  for at, component in @components {
+    vectors.add_scaled(edit point, component.weights, coordinates[at])
+  }
+
+  point
+}
+
+fn refuse_overflow(take numbers: List<F64>) -> List<F64> fails RowProblem {
+  if not numbers.all(number => number.is_finite()) { fail :too_large }
+  numbers
 }

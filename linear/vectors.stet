@@ -16,6 +16,13 @@ pub fn length(vector: [F64]) -> F64 {
   largest * math.sum_of(vector, x => (x / largest) * (x / largest)).sqrt()
 }
 
+// Adds `factor` times `other` to `vector`.
+pub inline fn add_scaled(edit vector: [F64], other: [F64], factor: F64) {
+  require vector.size == other.size
+
+  for at in 0..vector.size { vector[at] += factor * other[at] }
+}
+
 expect length([]) == 0.0
 expect length([3.0, -4.0]) == 5.0
 expect length([3e200, -4e200]).is_near(5e200, 1e185)
