@@ -25,6 +25,9 @@ pub data Component {
   weights: List<F64>,
 }
 
+// How much one column counts in a component, from -1 to 1.
+pub data Loading { column: Text, weight: F64 }
+
 // What `fit` learned of a table. It never changes afterward.
 pub type Model {
   pub readonly columns: List<Column>,
@@ -58,8 +61,12 @@ pub fn fit(rows: [List<F64>], names: [Text], share: F64, scaling: Scaling = :cen
 
 // Decomposes the centered and scaled table, without its constant columns.
 fn decompose_varying(rows: [List<F64>], measured: [Column]) -> List<svd.Singular> {
-  varying = List.filled_by(measured.size, at => at).filter(at => not measured[at].is_constant)
+  varying = varying_positions(measured)
   svd.decompose(rows.map(row => varying.map(at => measured[at].standardize(row[at]))))
+}
+
+fn varying_positions(measured: [Column]) -> List<Int> {
+  List.filled_by(measured.size, at => at).filter(at => not measured[at].is_constant)
 }
 
 fn variance_along(singular: svd.Singular, row_count: Int) -> F64 fails TableProblem {
@@ -71,13 +78,8 @@ fn variance_along(singular: svd.Singular, row_count: Int) -> F64 fails TableProb
 // Fixes the sign of a direction among the varying columns, and puts back the constant ones.
 fn weights_by_column(direction: [F64], measured: [Column]) -> List<F64> {
   oriented = weights.oriented(direction)
-  var by_column = List.filled(measured.size, 0.0), next = 0
-  for at, column in measured {
-    if column.is_constant { continue }
-    by_column[at] = oriented[next]
-    next += 1
-  }
-
+  var by_column = List.filled(measured.size, 0.0)
+  for index, at in varying_positions(measured) { by_column[at] = oriented[index] }
   by_column
 }
 
@@ -90,6 +92,16 @@ pub fn Model.kept_share(self) -> F64 {
 // The names of the columns that were set aside because they never varied, in the table's order.
 pub fn Model.constant_columns(self) -> List<Text> {
   @columns.filter(column => column.is_constant).map(column => column.name)
+}
+
+// Names the `count` columns that weigh most in the component at `index`, strongest first. Ties go
+// in the table's order. Constant columns are left out, so there may be fewer than `count`.
+pub fn Model.strongest_columns(self, index: Size, count: Size) -> List<Loading> {
+  require index < @components.size
+
+  loadings = varying_positions(@columns)
+    .map(at => Loading { column: @columns[at].name, weight: @components[index].weights[at] })
+  weights.rank(loadings.map(loading => loading.weight), count).map(at => loadings[at])
 }
 
 // Compresses a row to its coordinate along each component. The row is centered and scaled as the
