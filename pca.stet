@@ -28,11 +28,26 @@ pub data Component {
 // How much one column counts in a component, from -1 to 1.
 pub data Loading { column: Text, weight: F64 }
 
+// How well a model describes one row. Distances cover the columns that varied in training, and
+// are in standard deviations if those were scaled, or else in their own units.
+pub data Score {
+  distance: F64,  // How far the row is from what projecting and rebuilding it gives.
+  limit: F64,  // The largest distance that counts as well described.
+  changed_constants: List<Text>,  // The constant columns in which the row has another value.
+}
+
+// How many times the typical distance a well-described row may be from its rebuilt self.
+pub type Tolerance = F64 where it.is_finite() and it >= 0.0
+
+pub const default_tolerance = 3.0
+
 // What `fit` learned of a table. It never changes afterward.
 pub type Model {
   pub readonly columns: List<Column>,
   pub readonly components: List<Component>,  // Those that were kept, largest variance first.
-  pub readonly all_shares: List<F64>,        // The share of every direction, whether kept or not.
+  pub readonly all_shares: List<F64>,  // The share of every direction, whether kept or not.
+  pub readonly typical_distance: F64,  // The root mean square of the training rows' distances.
+  noise_distance: F64,  // The most that the directions dropped as noise add to a training row's.
 }
 
 // Finds the fewest components that preserve `share` of the table's variance, such as 0.95. Each
@@ -48,15 +63,23 @@ pub fn fit(rows: [List<F64>], names: [Text], share: F64, scaling: Scaling = :cen
   })
 
   singulars = decompose_varying(rows, measured)
-  total = vectors.length(singulars.map(singular => singular.value))
-  all_shares = singulars.map(singular => (singular.value / total).powi(2))
-  components = List.filled_by(selection.count_to_keep(all_shares, share), at => Component {
+  values = singulars.map(singular => singular.value)
+  total = vectors.length(values)
+  all_shares = values.map(value => (value / total).powi(2))
+  kept = selection.count_to_keep(all_shares, share)
+  components = List.filled_by(kept, at => Component {
     variance: variance_along(singulars[at], rows.size),
     share: all_shares[at],
     weights: weights_by_column(singulars[at].direction, measured),
   })
 
-  Model { columns: measured, components, all_shares }
+  Model {
+    columns: measured,
+    components,
+    all_shares,
+    typical_distance: vectors.length(values[kept..]) / F64(rows.size).sqrt(),
+    noise_distance: svd.noise_ratio * total,
+  }
 }
 
 // Decomposes the centered and scaled table, without its constant columns.
@@ -116,6 +139,55 @@ pub fn Model.rebuild(self, coordinates: [F64]) -> List<F64> fails RowProblem {
   input.check_row(coordinates, @components.size)
   point = @point_at(coordinates)
   refuse_overflow(List.filled_by(@columns.size, at => @columns[at].restore(point[at])))
+}
+
+// Measures what projecting and rebuilding a row loses.
+pub fn Model.score(self, row: [F64], tolerance: Tolerance = default_tolerance) -> Score
+    fails RowProblem {
+  input.check_row(row, @columns.size)
+  point = @standardize(row)
+  var lost = @point_at(@coordinates_of(point))
+  vectors.add_scaled(edit lost, point, -1.0)
+
+  distance = vectors.length(refuse_overflow(lost))
+  limit = max(tolerance * @typical_distance, @rounding_distance(row, point))
+  if not distance.is_finite() or not limit.is_finite() { fail :too_large }
+  Score { distance, limit, changed_constants: @changed_constants(row) }
+}
+
+// Whether the model describes the row poorly.
+pub fn Score.is_poor(self) -> Bool { @distance > @limit or not @changed_constants.is_empty() }
+
+// Returns the positions of the rows that the model describes poorly, in order. It only fails with
+// `:bad_row`.
+pub fn Model.poor_rows(
+  self,
+  rows: [List<F64>],
+  tolerance: Tolerance = default_tolerance,
+) -> List<Int> fails TableProblem {
+  var positions = List<Int>()
+  for at, row in rows {
+    score = @score(row, tolerance) catch problem { fail :bad_row(at, problem) }
+    if score.is_poor() { positions.push(at) }
+  }
+
+  positions
+}
+
+// The distance that rounding alone could explain, in the model or in the row's own last digits. If
+// the training rows were rebuilt perfectly, this is all that keeps a good row from being flagged.
+fn Model.rounding_distance(self, row: [F64], point: [F64]) -> F64 {
+  last_digits = varying_positions(@columns).map(at => F64.epsilon() * row[at] / @columns[at].scale)
+  @noise_distance + svd.noise_ratio * vectors.length(point) + 2.0 * vectors.length(last_digits)
+}
+
+fn Model.changed_constants(self, row: [F64]) -> List<Text> {
+  var names = List<Text>()
+  for at, column in @columns {
+    if column.is_constant and row[at] != column.mean() { names.push(column.name) }
+  }
+
+  names
 }
 
 fn Model.standardize(self, row: [F64]) -> List<F64> {

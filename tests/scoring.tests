@@ -1,0 +1,90 @@
+import pca
+import random
+import ./helpers { Height, Percent, Width, names_for, random_table }
+
+// The component is the x axis, and every training row is 1 away from it.
+fn strip_model() -> pca.Model {
+  rows: List<List<F64>> = [[-9.0, 1.0, 5.0], [-9.0, -1.0, 5.0], [9.0, 1.0, 5.0], [9.0, -1.0, 5.0]]
+  pca.fit(rows, ["x", "y", "fixed"], 0.9)
+}
+
+test "a row is poor beyond three times the typical distance" {
+  model = strip_model()
+  score = model.score([4.0, -3.1, 5.0])
+  expect score.distance.is_near(3.1, 1e-14) and score.limit.is_near(3.0, 1e-14) and score.is_poor()
+  expect not model.score([4.0, -2.9, 5.0]).is_poor()
+}
+
+test "the caller can choose another tolerance" {
+  rows: List<List<F64>> = [[0.0, 2.0, 5.0], [0.0, 0.5, 5.0], [0.0, -4.0, 5.0]]
+  expect strip_model().poor_rows(rows) == [2]
+  expect strip_model().poor_rows(rows, 1.5) == [0, 2]
+  expect strip_model().poor_rows(rows, 5.0).is_empty()
+}
+
+test "an extreme row that follows the pattern is described well" {
+  expect not strip_model().score([1e6, 1.0, 5.0]).is_poor()
+}
+
+test "a new value in a constant column makes a row poor" {
+  score = strip_model().score([0.0, 0.0, 5.001])
+  expect score.is_poor() and score.changed_constants == ["fixed"] and score.distance == 0.0
+}
+
+test "a model with no components describes only its one row" {
+  model = pca.fit([[1.0, 2.0], [1.0, 2.0]], ["a", "b"], 0.9)
+  expect model.poor_rows([[1.0, 2.0], [1.0, 3.0]]) == [1]
+}
+
+test "a distance is what rebuilding loses, and the typical one is the training rows'" (
+  seed: u32,
+  height: Height,
+  width: Width,
+  percent: Percent,
+  scaling: pca.Scaling,
+) {
+  rows = random_table(seed, height, width)
+  model = pca.fit(rows, names_for(width), F64(percent) / 100.0, scaling)
+  var squares = 0.0
+  for row in rows {
+    rebuilt = model.rebuild(model.project(row))
+    lost =
+      List.filled_by(width, at => ((row[at] - rebuilt[at]) / model.columns[at].scale).powi(2)).sum()
+    expect model.score(row).distance.is_near(lost.sqrt(), 1e-9)
+    squares += lost
+  }
+
+  expect model.typical_distance.is_near((squares / F64(height)).sqrt(), 1e-9)
+  expect 9 * model.poor_rows(rows).size <= height
+}
+
+test "rounding alone flags nothing, however far out the table or the row is" (
+  seed: u32,
+  height: Height,
+  width: Width,
+  scaling: pca.Scaling,
+) {
+  (offset, reach) = each((0.0, 1.0), (1e12, 1.0), (0.0, 1e12))
+  rows = random_table(seed, height, width).map(row => row.map(value => value + offset))
+  model = pca.fit(rows, names_for(width), 1.0, scaling)
+  expect model.poor_rows(rows).is_empty()
+
+  var rng = random.new(seed)
+  on_the_plane = model.rebuild(model.components.map(_ => reach * rng.normal()))
+  expect not model.score(on_the_plane).is_poor()
+}
+
+test "if the training rows are rebuilt perfectly, a small departure is flagged" {
+  model = pca.fit([[1.0, 2.0], [2.0, 4.0], [4.0, 8.0]], ["x", "y"], 0.9, each(pca.Scaling.all))
+  expect model.poor_rows([[3.0, 6.0], [3.0, 6.000001]]) == [1]
+}
+
+test "a row that can't be scored is refused, and not passed as good" {
+  model = strip_model()
+  expect model.score([1.0]) fails :wrong_size(3, 1)
+  expect model.poor_rows([[0.0, 0.0, 5.0], [0.0, F64.nan(), 5.0]]) fails :bad_row(1, :not_finite(1))
+  expect model.score([1.7e308, 1.7e308, 5.0]) fails :too_large
+
+  tiny = pca.fit([[0.0], [1e-200]], ["x"], 0.9, :unit_variance)
+  expect tiny.score([1e200]) fails :too_large
+}
