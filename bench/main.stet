@@ -1,0 +1,48 @@
+// Times the package on a made-up table, and checks its answers at that size.
+//
+// The table is five hidden factors and a little noise, so the model has to keep five components.
+
+import math
+import pca
+import random
+
+const factor_count = 5
+
+fn made_up_table(height: Int, width: Int) -> List<List<F64>> {
+  var rng = random.new(1)
+  pulls = List.filled_by(width, _ => List.filled_by(factor_count, _ => rng.normal()))
+  List.filled_by(height, _ => {
+    factors = List.filled_by(factor_count, _ => rng.normal())
+    pulls.map(pull => 100.0 + math.dot(pull, factors) + 0.1 * rng.normal())
+  })
+}
+
+// Returns whether the model is right.
+fn time_table(height: Int, width: Int) -> Bool {
+  rows = made_up_table(height, width)
+  start = Clock.monotonic()
+  model = pca.fit(rows, List.filled_by(width, at => "c{at}"), 0.99)
+  fitted = Clock.monotonic()
+  distances = rows.map(row => model.score(row).distance)
+  Console.print("{height} x {width}: fit in {fitted - start}, scored in {Clock.monotonic() - fitted}")
+
+  // These agree only if the directions and their variances are both right.
+  measured = (math.dot(distances, distances) / F64(height)).sqrt()
+  model.components.size == factor_count and measured.is_near(model.typical_distance, 1e-10)
+}
+
+fn main() -> u8 {
+  [height_text, width_text] = Env.args() else return usage()
+  height = height_text.to_int() else return usage()
+  width = width_text.to_int() else return usage()
+  if height < 20 or width < 20 { return usage() }
+  if time_table(height, width) { return 0 }
+
+  Log.line("the model is wrong")
+  1
+}
+
+fn usage() -> u8 {
+  Log.line("usage: bench ROWS COLUMNS, each at least 20")
+  2
+}
