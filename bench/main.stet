@@ -24,7 +24,9 @@ fn time_table(height: Int, width: Int) -> Bool {
   model = pca.fit(rows, List.filled_by(width, at => "c{at}"), 0.99)
   fitted = Clock.monotonic()
   distances = rows.map(row => model.score(row).distance)
-  Console.print("{height} x {width}: fit in {fitted - start}, scored in {Clock.monotonic() - fitted}")
+  Console.print(
+    "{height} x {width}: fit in {fitted - start}, scored in {Clock.monotonic() - fitted}"
+  )
 
   // These agree only if the directions and their variances are both right.
   measured = (math.dot(distances, distances) / F64(height)).sqrt()

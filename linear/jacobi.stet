@@ -4,10 +4,7 @@
 // rows are perpendicular, their lengths are those values and their directions are those vectors.
 
 import math
-
-// A row with a smaller squared length than this is lost in the rounding of the largest entry, and
-// turning it would only chase noise.
-const negligible_square = 1e-36
+import ./vectors
 
 // The method converges quadratically, and seldom takes more than 15 sweeps.
 const max_sweeps = 100
@@ -30,7 +27,7 @@ simd fn sweep(edit rows: [List<F64>]) -> Bool {
   var squares = rows.map(row => math.dot(row, row)), has_turned = false
   for i in 0..rows.size {
     for j in i + 1..rows.size {
-      if min(squares[i], squares[j]) < negligible_square { continue }
+      if min(squares[i], squares[j]) < vectors.negligible_square { continue }
 
       // A dot product's rounding error grows with the root of its number of terms.
       product = math.dot(rows[i], rows[j])

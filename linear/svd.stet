@@ -1,6 +1,7 @@
 // The part of a singular value decomposition that principal components need: the singular values
 // and the right singular vectors.
 
+import ./householder
 import ./jacobi
 import ./vectors
 
@@ -23,9 +24,24 @@ pub fn decompose(take rows: List<List<F64>>) -> List<Singular> {
     for edit number in row { number = number.ldexp(-exponent) }
   }
 
-  var singulars = by_rotations(rows)
+  var singulars = by_columns(transposed(rows))
   for edit singular in singulars { singular.value = singular.value.ldexp(exponent) }
   singulars
+}
+
+fn transposed(take rows: List<List<F64>>) -> List<List<F64>> {
+  first = rows.first() else return []
+  var columns = List.filled_by(first.size, _ => List.filled(rows.size, 0.0))
+  for i, row in rows {
+    for j, number in row { columns[j][i] = number }
+  }
+
+  columns
+}
+
+// If the matrix is Q times R, then R has the same singular values and right singular vectors.
+fn by_columns(take columns: List<List<F64>>) -> List<Singular> {
+  by_rotations(householder.factor(columns).reduced)
 }
 
 fn by_rotations(take rows: List<List<F64>>) -> List<Singular> {

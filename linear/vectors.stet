@@ -2,6 +2,10 @@
 
 import math
 
+// In a matrix whose largest entry is about 1, a vector with a smaller squared length than this is
+// lost in that entry's rounding. Working on it would only chase noise, until its squares underflow.
+pub const negligible_square = 1e-36
+
 // Returns the largest absolute value, or 0 if there are no numbers.
 pub fn largest_magnitude(numbers: [F64]) -> F64 {
   var largest = 0.0
