@@ -48,6 +48,14 @@ pub simd fn factor(take columns: List<List<F64>>) -> Factors {
   Factors { reduced, normals }
 }
 
+// Returns Q times a vector that has a number for each of R's rows. R has to have a row.
+pub simd fn Factors.expand(self, vector: [F64]) -> List<F64> {
+  var expanded = copy vector
+  expanded.grow_to(@normals[0].size, 0.0)
+  for step, normal in reverse @normals { reflect(edit expanded[step..], normal[step..]) }
+  expanded
+}
+
 // Replaces a vector with the normal of the reflection that takes it onto the first axis, and
 // returns where on that axis it lands.
 fn turn_into_normal(edit vector: [F64]) -> F64 {

@@ -17,6 +17,7 @@ pub data Singular { value: F64, direction: List<F64> }
 // and their numbers finite. A value that's too large for an F64 is infinite.
 pub fn decompose(take rows: List<List<F64>>) -> List<Singular> {
   largest = vectors.largest_magnitude(rows.map(row => vectors.largest_magnitude(row)))
+  if largest == 0.0 { return [] }
 
   // Scaling by a power of two is exact, and keeps the squares in range.
   (_, exponent) = largest.frexp()
@@ -24,14 +25,14 @@ pub fn decompose(take rows: List<List<F64>>) -> List<Singular> {
     for edit number in row { number = number.ldexp(-exponent) }
   }
 
-  var singulars = by_columns(transposed(rows))
+  is_wide = rows.size < rows[0].size
+  var singulars = if is_wide { by_rows(rows) } else { by_columns(transposed(rows)) }
   for edit singular in singulars { singular.value = singular.value.ldexp(exponent) }
   singulars
 }
 
 fn transposed(take rows: List<List<F64>>) -> List<List<F64>> {
-  first = rows.first() else return []
-  var columns = List.filled_by(first.size, _ => List.filled(rows.size, 0.0))
+  var columns = List.filled_by(rows[0].size, _ => List.filled(rows.size, 0.0))
   for i, row in rows {
     for j, number in row { columns[j][i] = number }
   }
@@ -42,6 +43,14 @@ fn transposed(take rows: List<List<F64>>) -> List<List<F64>> {
 // If the matrix is Q times R, then R has the same singular values and right singular vectors.
 fn by_columns(take columns: List<List<F64>>) -> List<Singular> {
   by_rotations(householder.factor(columns).reduced)
+}
+
+// If the matrix's transpose is Q times R, then R's transpose has the same singular values, and Q
+// turns its right singular vectors into the matrix's.
+fn by_rows(take rows: List<List<F64>>) -> List<Singular> {
+  factors = householder.factor(rows)
+  by_columns(factors.reduced)
+    .map(singular => Singular { ..singular, direction: factors.expand(singular.direction) })
 }
 
 fn by_rotations(take rows: List<List<F64>>) -> List<Singular> {

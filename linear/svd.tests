@@ -1,3 +1,4 @@
+import math
 import random
 
 type Side = Int where 1 <= it <= 12
@@ -76,6 +77,32 @@ test "many copies of one column give one direction" {
   rows = List.filled_by(height, i => List.filled(width, 0.1 * F64(i)))
   expect decompose(rows).size == 1
   expect_decomposes(rows)
+}
+
+// Returns `count` perpendicular unit vectors, which are cosine waves.
+fn waves(count: Int, size: Int) -> List<List<F64>> {
+  List.filled_by(count, k => List.filled_by(size, i => {
+    (2.0 / F64(size)).sqrt() * (math.pi * F64(k + 1) * (F64(i) + 0.5) / F64(size)).cos()
+  }))
+}
+
+test "a larger matrix gives back the values and directions that it was made from" {
+  (height, width) = each((150, 40), (70, 70), (40, 150))
+  values = List.filled_by(30, k => F64(0.6).powi(k))
+  (left, right) = (waves(30, height), waves(30, width))
+  var rows = List.filled_by(height, _ => List.filled(width, 0.0))
+  for k, value in values {
+    for i, edit row in rows {
+      for j in 0..width { row[j] += value * left[k][i] * right[k][j] }
+    }
+  }
+
+  singulars = decompose(rows)
+  expect singulars.size == 30
+  for k, singular in singulars {
+    expect singular.value.is_near(values[k], 1e-14)
+    expect dot(singular.direction, right[k]).abs().is_near(1.0, 1e-13)
+  }
 }
 
 // Working from the transpose times the matrix, as a covariance does, would lose this value.
