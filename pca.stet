@@ -49,11 +49,43 @@ pub type Model {
   pub readonly typical_distance: F64,  // The root mean square of the training rows' distances.
   noise_distance: F64,  // The most that the directions dropped as noise add to a training row's.
 }
+  claim every component in @components { component.weights.size == @columns.size }
+  claim every component in @components {
+    component.variance.is_finite() and component.variance > 0.0
+  }
 
 // Finds the fewest components that preserve `share` of the table's variance, such as 0.95. Each
 // row has a value for each name.
 pub fn fit(rows: [List<F64>], names: [Text], share: F64, scaling: Scaling = :center_only) -> Model
     fails TableProblem {
+  // A bad table is refused, and a good one only if its numbers don't fit.
+  spec is_valid = input.is_table(rows, names) and 0.0 < share <= 1.0
+  claim if is_valid { succeeds or fails :spread_out_of_range } else { fails }
+
+  // A column is set aside exactly when it never varies, and then it has no weight.
+  claim if succeeds {
+    result.columns.size == names.size and every at, column in result.columns {
+      column.name == names[at] and column.is_constant == rows.all(row => row[at] == rows[0][at])
+    }
+  }
+
+  claim if succeeds {
+    every component in result.components {
+      every at, column in result.columns {
+        if column.is_constant { component.weights[at] == 0.0 }
+      }
+    }
+  }
+
+  // The fewest leading components that reach the share are kept.
+  claim if succeeds {
+    selection.is_fewest(result.components.size, result.all_shares, share)
+  }
+
+  claim if succeeds {
+    every at, component in result.components { identical(component.share, result.all_shares[at]) }
+  }
+
   input.check_table(rows, names)
   input.check_share(share)
 
@@ -114,6 +146,14 @@ pub fn Model.kept_share(self) -> F64 {
 
 // The names of the columns that were set aside because they never varied, in the table's order.
 pub fn Model.constant_columns(self) -> List<Text> {
+  claim every column in @columns {
+    if column.is_constant { result.has(column.name) }
+  }
+
+  claim every name in result {
+    any column in @columns { column.is_constant and column.name == name }
+  }
+
   @columns.filter(column => column.is_constant).map(column => column.name)
 }
 
@@ -130,12 +170,22 @@ pub fn Model.strongest_columns(self, index: Size, count: Size) -> List<Loading> 
 // Compresses a row to its coordinate along each component. The row is centered and scaled as the
 // training rows were.
 pub fn Model.project(self, row: [F64]) -> List<F64> fails RowProblem {
+  claim if succeeds { input.is_row(result, @components.size) }
+  claim if input.is_row(row, @columns.size) { succeeds or fails :too_large } else { fails }
+
   input.check_row(row, @columns.size)
   refuse_overflow(@coordinates_of(@standardize(row)))
 }
 
 // Turns coordinates back into a whole row in the table's own units, constant columns included.
 pub fn Model.rebuild(self, coordinates: [F64]) -> List<F64> fails RowProblem {
+  claim if succeeds { input.is_row(result, @columns.size) }
+  claim if input.is_row(coordinates, @components.size) {
+    succeeds or fails :too_large
+  } else {
+    fails
+  }
+
   input.check_row(coordinates, @components.size)
   point = @point_at(coordinates)
   refuse_overflow(List.filled_by(@columns.size, at => @columns[at].restore(point[at])))
@@ -144,6 +194,16 @@ pub fn Model.rebuild(self, coordinates: [F64]) -> List<F64> fails RowProblem {
 // Measures what projecting and rebuilding a row loses.
 pub fn Model.score(self, row: [F64], tolerance: Tolerance = default_tolerance) -> Score
     fails RowProblem {
+  claim if succeeds { result.distance.is_finite() and result.limit.is_finite() }
+  claim if input.is_row(row, @columns.size) { succeeds or fails :too_large } else { fails }
+
+  // A change in a column that was set aside never goes unnoticed.
+  claim if succeeds {
+    every at, column in @columns {
+      if column.is_constant and row[at] != column.mean() { result.is_poor() }
+    }
+  }
+
   input.check_row(row, @columns.size)
   point = @standardize(row)
   var lost = @point_at(@coordinates_of(point))

@@ -7,9 +7,7 @@ const rounding_slack = 1e-12
 // Returns the fewest leading components whose shares reach `wanted`. The shares add up to 1, and
 // so all of them together reach anything.
 pub fn count_to_keep(shares: [F64], wanted: F64) -> Size {
-  claim result <= shares.size
-  claim result == shares.size or is_enough(shares[..result], wanted)
-  claim every fewer in 0..result { not is_enough(shares[..fewer], wanted) }
+  claim is_fewest(result, shares, wanted)
 
   var total = 0.0
   for count, share in shares {
@@ -22,6 +20,12 @@ pub fn count_to_keep(shares: [F64], wanted: F64) -> Size {
   }
 
   shares.size
+}
+
+pub spec fn is_fewest(count: Int, shares: [F64], wanted: F64) -> Bool {
+  0 <= count <= shares.size
+    and (count == shares.size or is_enough(shares[..count], wanted))
+    and every fewer in 0..count { not is_enough(shares[..fewer], wanted) }
 }
 
 spec fn is_enough(kept: [F64], wanted: F64) -> Bool {
