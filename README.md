@@ -1,3 +1,70 @@
 # pca
 
-Principal component analysis for Stet programs. SPEC.md says what it's for.
+Principal component analysis for Stet programs. It finds the few directions that explain most of a table's variation, and gives you a model that compresses rows, rebuilds them, names each direction's strongest columns and flags rows that don't fit.
+
+Add it to a program with `stet add PATH_TO_THIS_FOLDER stats/pca`, and then:
+
+```stet
+import stats/pca
+
+fn main() {
+  rows: List<List<F64>> = [
+    [170.0, 65.0, 2.0],
+    [182.0, 81.0, 2.0],
+    [158.0, 52.0, 2.0],
+    [175.0, 74.0, 2.0],
+  ]
+
+  // Keep 95% of the variation. The columns are in different units, so scale them.
+  model = pca.fit(rows, ["height", "weight", "legs"], 0.95, :unit_variance)
+  Console.print("{model.components.size}")  // 1
+  Console.print(model.constant_columns().join(", "))  // legs
+  Console.print(model.strongest_columns(0, 1)[0].column)  // height
+
+  coordinates = model.project([178.0, 77.0, 2.0])  // One number in place of three.
+  Console.print("{model.rebuild(coordinates).map(value => value.round())}")  // [178, 77, 2]
+  Console.print("{model.score([160.0, 95.0, 2.0]).is_poor()}")  // true
+}
+```
+
+demo/main.stet is a longer example, which spots a weather station's broken thermometer. Build it with `stet build demo/main.stet -o tmp/demo`, and run `tmp/demo`.
+
+## Calls
+
+| Call | What it gives |
+|-|-|
+| `fit(rows, names, share, scaling)` | A `Model` with the fewest components that reach `share`, which is above 0 and at most 1. `scaling` is `:center_only` (the default) or `:unit_variance`. |
+| `model.components` | Each kept component's `variance`, `share` and `weights`, largest variance first. There's a weight for each column, and the largest in size is positive. In a tie, that's the first of them. |
+| `model.kept_share()`, `model.all_shares` | The share that was kept, and the share of every direction, for a scree plot. |
+| `model.columns` | Each column's `name`, `mean()`, `scale` and `is_constant`. |
+| `model.constant_columns()` | The names of the columns that never varied, and were set aside. |
+| `model.strongest_columns(index, count)` | The `count` columns that weigh most in `components[index]`, with their weights. |
+| `model.project(row)` | The row's coordinate along each component. |
+| `model.rebuild(coordinates)` | A whole row in the table's own units. |
+| `model.score(row, tolerance)` | The row's `distance` from its rebuilt self, the `limit` for that, its `changed_constants`, and `is_poor()`. |
+| `model.poor_rows(rows, tolerance)` | The positions of the rows whose score is poor. |
+
+A row always has a value for every column, constant ones included, and is centered and scaled as the training rows were.
+
+A row is poor if it has a new value in a constant column, or if its distance is more than `tolerance` (3 by default) times `model.typical_distance`, the root mean square of the training rows' distances. A model fits its own rows better than new ones, so if you trained on few rows for your number of columns, expect more flags, or raise the tolerance.
+
+`fit` and `poor_rows` fail with a `TableProblem`, and the calls on one row with a `RowProblem`. Both print as a message, such as `row 4: expected 3 values, but found 2`. A table needs a column, two rows, distinct names and finite values, so fill in missing ones first. A component index that's out of range, or a tolerance that's negative or not finite, is the caller's bug, and panics.
+
+## Speed
+
+The singular value decomposition is a pivoted QR followed by Jacobi rotations, on one core. It takes about a second for 100,000 rows of 100 columns, 3 seconds for 300 rows of 20,000, and 4 seconds for 1,000 of 1,000. The time grows with the longer side times the square of the shorter. bench/main.stet times any size.
+
+## What's proved, and what's tested
+
+These are proved, for calls that return:
+- `fit` refuses a bad table or share. It refuses a good one only as `spread_out_of_range`. When it does that is only tested.
+- A column is set aside and listed exactly when all its values are equal, and it then has a weight of 0 in every component.
+- Given the directions' shares, the model keeps the fewest leading ones that reach the requested share to within 1e-12, or all of them for a share of 1. Working out those shares is only tested.
+- `project`, `rebuild` and `score` refuse input of the wrong size, or with a NaN or an infinity, and refuse anything else only as `too_large`. `project` and `rebuild` return the right number of values.
+- A row with a new value in a constant column is scored as poor.
+
+That variances, coordinates, rebuilt rows and scores are finite is checked on every call.
+
+All the arithmetic is only tested: that the components are perpendicular, in order and the directions of greatest spread, their signs and strongest columns, the centering and scaling, and the values that `project`, `rebuild` and `score` return. The tests compare these with a 50-digit reference, with a plain covariance matrix and with matrices whose answers are known, and try generated tables with ties, repeated columns and numbers from 5e-324 to 1.7e308.
+
+NOTES.md has the choices that SPEC.md left open.
