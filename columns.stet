@@ -27,6 +27,8 @@ internal fn measure(name: Str, values: [F64], scaling: Scaling) -> Column? {
     column.name == name and column.is_constant == values.all(value => value == values[0])
   }
 
+  claim if result is some(column) and column.is_constant { column.mean() == values[0] }
+
   origin = values[0]
   if values.all(value => value == origin) {
     return Column { name, is_constant: true, scale: 1.0, origin, offset: 0.0 }

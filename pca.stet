@@ -77,6 +77,13 @@ pub fn fit(rows: [List<F64>], names: [Text], share: F64, scaling: Scaling = :cen
     }
   }
 
+  // New rows are compared with a constant column's mean, so that has to be the constant itself.
+  claim if succeeds {
+    every at, column in result.columns {
+      if column.is_constant { column.mean() == rows[0][at] }
+    }
+  }
+
   // The fewest leading components that reach the share are kept.
   claim if succeeds {
     selection.is_fewest(result.components.size, result.all_shares, share)
