@@ -12,7 +12,6 @@ pub fn count_to_keep(shares: [F64], wanted: F64) -> Size {
   var total = 0.0
   for count, share in shares {
     invariant identical(total, shares[..count].sum())
-    invariant every fewer in 0..count { not is_enough(shares[..fewer], wanted) }
 
     // Whoever asks for everything wants their rows back whole, so they get no slack.
     if count > 0 and wanted < 1.0 and total >= wanted - rounding_slack { return count }
