@@ -21,5 +21,5 @@
 - A table whose columns are all constant gives a model with no components.
 - Weights whose sizes differ by 1e-9 or less are tied.
 - If two components have the same variance, any perpendicular pair in their plane is as right as another. Which pair comes back, and so rule 4, then depends on the rows' order.
-- A table is refused as `spread_out_of_range` if a column's spread or a kept component's variance doesn't fit a 64-bit float. Without scaling, that takes a spread above about 1e154 or below 1e-154.
+- A table is refused as `spread_out_of_range` exactly when a varying column's standard deviation, or a kept component's variance, doesn't fit a 64-bit float with all its digits: from about 2.2e-308 to 1.8e308. With scaling, only the columns can cause that. Without it, a kept component's standard deviation also has to be from about 1.5e-154 to 1.3e154.
 - A score's limit is never below what rounding could explain: about 1e-10 of the table's or the row's own spread, plus the last digits of the row's values.

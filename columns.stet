@@ -10,17 +10,17 @@ pub type Scaling = center_only | unit_variance
 // What was learned of one training column.
 //
 // The mean is kept in two parts, the first value and the mean's offset from it. One float would
-// round away much of the spread of values that are large and close together.
+// round away much of the spread of values that are large and close together. Differences are
+// worked out in halves, since that between two finite values may overflow, but half of it can't.
 pub type Column {
   pub readonly name: Text,
   pub readonly is_constant: Bool,
   pub readonly scale: F64,  // What a centered value is divided by.
   origin: F64,
-  offset: F64,
+  half_offset: F64,
 }
 
-// Measures a column of finite values. Returns none if their spread overflows an F64, or is too
-// close to 0 for one to hold its digits.
+// Measures a column of finite values. Returns none if they vary, and their spread doesn't fit.
 internal fn measure(name: Str, values: [F64], scaling: Scaling) -> Column? {
   require values.size >= 2
   claim if result is some(column) {
@@ -31,31 +31,49 @@ internal fn measure(name: Str, values: [F64], scaling: Scaling) -> Column? {
 
   origin = values[0]
   if values.all(value => value == origin) {
-    return Column { name, is_constant: true, scale: 1.0, origin, offset: 0.0 }
+    return Column { name, is_constant: true, scale: 1.0, origin, half_offset: 0.0 }
   }
 
-  count = F64(values.size)
-  offset = math.sum_of(values, value => (value - origin) / count)
-  centered = values.map(value => (value - origin) - offset)
-  deviation = vectors.length(centered) / (count - 1.0).sqrt()
+  half_offset = half_offset_of(values)
+  deviation = deviation_of(values, half_offset)
   if not deviation.is_finite() or deviation < F64.smallest_normal() { return none }
+
+  // The first component's variance is at least any column's, so it would overflow too. Refusing
+  // that here keeps the centered values finite.
+  if scaling is :center_only and not (deviation * deviation).is_finite() { return none }
 
   scale = match scaling {
     :center_only => 1.0
     :unit_variance => deviation
   }
 
-  Column { name, is_constant: false, scale, origin, offset }
+  Column { name, is_constant: false, scale, origin, half_offset }
 }
 
-pub fn Column.mean(self) -> F64 { @origin + @offset }
+// Returns half of the mean's offset from the first value.
+fn half_offset_of(values: [F64]) -> F64 {
+  (origin, count) = (values[0], F64(values.size))
+  math.sum_of(values, value => half_difference(value, origin) / count)
+}
+
+// Returns the sample standard deviation.
+fn deviation_of(values: [F64], half_offset: F64) -> F64 {
+  halves = values.map(value => half_difference(value, values[0]) - half_offset)
+  2.0 * vectors.root_mean_square(halves, F64(values.size - 1))
+}
+
+fn half_difference(a: F64, b: F64) -> F64 { 0.5 * a - 0.5 * b }
+
+pub fn Column.mean(self) -> F64 { @restore(0.0) }
 
 // Centers and scales a value. A constant column is set aside, so its values all become 0.
 internal fn Column.standardize(self, value: F64) -> F64 {
-  if @is_constant { 0.0 } else { ((value - @origin) - @offset) / @scale }
+  if @is_constant { return 0.0 }
+  2.0 * ((half_difference(value, @origin) - @half_offset) / @scale)
 }
 
 // Undoes `standardize`. A constant column gives back its constant.
 internal fn Column.restore(self, standardized: F64) -> F64 {
-  if @is_constant { @origin } else { @origin + (@offset + standardized * @scale) }
+  if @is_constant { return @origin }
+  2.0 * (0.5 * @origin + (@half_offset + 0.5 * standardized * @scale))
 }

@@ -40,6 +40,16 @@ test "huge and tiny columns are scaled like any other" {
 
 test "a spread that floats can't hold is refused" {
   scaling = each(Scaling.all)
-  expect measure("x", [-1e308, 1e308], scaling) is none
+  expect measure("x", [-1.3e308, 1.3e308], scaling) is none
   expect measure("x", [0.0, 5e-324], scaling) is none
+}
+
+test "values too far apart to subtract are scaled, but can't be left in their own units" {
+  expect measure("x", [-1e308, 1e308], :center_only) is none
+
+  column = measured([-1.5e308, 1.5e308, 1.5e308, 1.5e308], :unit_variance)
+  expect column.mean().is_near(7.5e307, 1e293) and column.scale.is_near(1.5e308, 1e293)
+  expect column.standardize(-1.5e308).is_near(-1.5, 1e-15)
+  expect column.restore(-1.5).is_near(-1.5e308, 1e293)
+  expect column.restore(0.5).is_near(1.5e308, 1e293)
 }

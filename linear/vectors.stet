@@ -14,10 +14,14 @@ pub fn largest_magnitude(numbers: [F64]) -> F64 {
 }
 
 // Returns the Euclidean length. It's right even where the squares would overflow or underflow.
-pub fn length(vector: [F64]) -> F64 {
+pub fn length(vector: [F64]) -> F64 { root_mean_square(vector, 1.0) }
+
+// Returns the root of the sum of the squares over `count`. It's right even where the length would
+// overflow.
+pub fn root_mean_square(vector: [F64], count: F64) -> F64 {
   largest = largest_magnitude(vector)
   if largest == 0.0 { return 0.0 }
-  largest * math.sum_of(vector, x => (x / largest) * (x / largest)).sqrt()
+  largest * (math.sum_of(vector, x => (x / largest) * (x / largest)) / count).sqrt()
 }
 
 // Adds `factor` times `other` to `vector`.
@@ -31,3 +35,4 @@ expect length([]) == 0.0
 expect length([3.0, -4.0]) == 5.0
 expect length([3e200, -4e200]).is_near(5e200, 1e185)
 expect length([3e-200, -4e-200]).is_near(5e-200, 1e-215)
+expect root_mean_square([1.5e308, -1.5e308, 1.5e308, 1.5e308], 4.0) == 1.5e308

@@ -1,6 +1,6 @@
 import pca
 import random
-import ./helpers { Height, Width, dot, names_for }
+import ./helpers { Height, Width, dot, expect_near, names_for }
 
 const awkward: List<F64> = [
   0.0,
@@ -25,6 +25,35 @@ const awkward: List<F64> = [
   1.7e308,
 ]
 
+// The base-10 logarithm of the standard deviation, which is worked out from each pair of values.
+fn log_deviation(values: [F64]) -> F64 {
+  (_, exponent) = (values.map(value => value.abs()).max() else panic("there's a row")).frexp()
+  scaled = values.map(value => value.ldexp(-exponent))
+  squares = scaled.sum(a => scaled.sum(b => (a - b) * (a - b)))
+  variance = squares / F64(2 * values.size * (values.size - 1))
+  0.5 * variance.log10() + F64(exponent) * F64(2.0).log10()
+}
+
+type Verdict = fits | does_not_fit | depends_on_the_components
+
+// What NOTES.md says of a table's spread, as far as its columns alone can tell.
+fn verdict_on(rows: [List<F64>], scaling: pca.Scaling) -> Verdict {
+  (low, high) = (F64.smallest_normal().log10(), F64.max_value().log10())
+  spreads = List
+    .filled_by(rows[0].size, at => rows.map(row => row[at]))
+    .filter(values => values.any(value => value != values[0]))
+    .map(values => log_deviation(values))
+  if spreads.any(spread => not (low <= spread <= high)) { return :does_not_fit }
+  if scaling is :unit_variance { return :fits }
+
+  // The first component's variance is from 1 to `spreads.size` times the widest column's, and no
+  // kept one's is under 1e-20 of that.
+  least = 2.0 * (spreads.max() else return :fits)
+  most = least + F64(spreads.size).log10()
+  if least > high or most < low { return :does_not_fit }
+  if most < high and least - 20.0 > low { :fits } else { :depends_on_the_components }
+}
+
 // Each table draws on just a few of the numbers, so that ties and constant columns are common.
 test "a table of awkward numbers gets a sound model, or is refused" (
   seed: u32,
@@ -38,9 +67,11 @@ test "a table of awkward numbers gets a sound model, or is refused" (
   model = pca.fit(rows, names_for(width), each(0.7, 1.0), scaling) catch problem {
     expect problem == :spread_out_of_range
     expect pool.any(number => number != 0.0 and not (1e-140 < number.abs() < 1e140))
+    expect verdict_on(rows, scaling) != :fits
     return
   }
 
+  expect verdict_on(rows, scaling) != :does_not_fit
   expect model.typical_distance.is_finite()
     and model.columns.all(column => column.mean().is_finite())
   expect model.components.is_empty() == (model.constant_columns().size == width)
@@ -53,4 +84,58 @@ test "a table of awkward numbers gets a sound model, or is refused" (
   }
 
   expect 9 * model.poor_rows(rows).size <= height
+}
+
+fn huge_table(size: F64, repeats: Int) -> List<List<F64>> {
+  block: List<List<F64>> = [[size, 1.0], [0.0, 2.0], [size, 5.0], [0.0, 3.0]]
+  List.filled_by(4 * repeats, at => copy block[at % 4])
+}
+
+test "a scaled column whose standard deviation fits is accepted, however many rows it has" {
+  repeats = each(1, 3, 500)
+  rows = huge_table(1.5e308, repeats)
+  model = pca.fit(rows, ["a", "b"], 1.0, :unit_variance)
+  ordinary = pca.fit(huge_table(1.5, repeats), ["a", "b"], 1.0, :unit_variance)
+  expect (model.columns[0].scale / 1e308).is_near(ordinary.columns[0].scale, 1e-14)
+  expect_near(model.all_shares, ordinary.all_shares, 1e-14)
+  expect model.poor_rows(rows).is_empty()
+  expect_near(model.rebuild(model.project(rows[0])).map(value => value / 1e308), [1.5, 0.0], 1e-14)
+}
+
+// Tries a column whose standard deviation is `spread`, beside a constant one.
+fn accepts_spread(spread: F64, scaling: pca.Scaling) -> Bool {
+  _ = pca.fit([[-spread, 7.0], [0.0, 7.0], [spread, 7.0]], ["a", "b"], 1.0, scaling) catch problem {
+    expect problem == :spread_out_of_range
+    return false
+  }
+
+  true
+}
+
+test accepts_spread {
+  1.797e308, :unit_variance  => true
+  2.226e-308, :unit_variance => true
+  2.225e-308, :unit_variance => false
+  1.340e154, :center_only    => true
+  1.341e154, :center_only    => false
+  1.797e308, :center_only    => false
+  1.492e-154, :center_only   => true
+  1.491e-154, :center_only   => false
+}
+
+// The standard deviation of two opposite values is the root of 2 times their size.
+test "with scaling, refusal begins where a standard deviation overflows" {
+  expect pca.fit([[-1.271e308], [1.271e308]], ["a"], 1.0, :unit_variance) succeeds
+  expect pca.fit([[-1.272e308], [1.272e308]], ["a"], 1.0, :unit_variance) fails :spread_out_of_range
+}
+
+test "a component's variance has to fit even if its columns' do" {
+  rows: List<List<F64>> = [[-1e154, -1e154], [0.0, 0.0], [1e154, 1e154]]
+  expect pca.fit(rows, ["a", "b"], 0.9) fails :spread_out_of_range
+}
+
+test "only a component that's kept has to have a variance that fits" {
+  rows: List<List<F64>> = [[1e-150, 0.0], [-1e-150, 0.0], [0.0, 1e-156], [0.0, -1e-156]]
+  expect pca.fit(rows, ["a", "b"], 0.9) succeeds
+  expect pca.fit(rows, ["a", "b"], 1.0) fails :spread_out_of_range
 }

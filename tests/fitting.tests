@@ -173,7 +173,7 @@ test "scaled columns may be in any units" {
 test "bad input is refused" {
   expect pca.fit(people, people_names, 95.0) fails :share_out_of_range
   expect pca.fit(people, ["height"], 0.9) fails :bad_row(0, :wrong_size(1, 4))
-  expect pca.fit([[-1e308], [1e308]], ["a"], 0.9, :unit_variance) fails :spread_out_of_range
+  expect pca.fit([[-1.3e308], [1.3e308]], ["a"], 0.9, :unit_variance) fails :spread_out_of_range
 }
 
 test "a variance that floats can't hold is refused" {
