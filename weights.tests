@@ -4,6 +4,8 @@ test rank {
   [0.1, -0.9, 0.4], 0               => []
   [0.5, -0.5, 0.7], 3               => [2, 0, 1]
   [0.5, 0.5 + 1e-12, 0.5 + 1e-6], 3 => [2, 0, 1]
+  [0.5, 0.5 + 0.99e-9], 2           => [0, 1]
+  [0.5, 0.5 + 1.01e-9], 2           => [1, 0]
 }
 
 expect oriented([-0.6, 0.8]) == [-0.6, 0.8]

@@ -41,3 +41,12 @@ test "each component's columns are ranked by its own weights" (
     expect strongest[0].weight > 0.0
   }
 }
+
+// The direction is (1, -1 - e) over its length, so its weights differ in size by e over root 2.
+test "weights tie when they're within 1e-9, for both the sign and the ranking" {
+  (gap, first) = each((0.99e-9, "a"), (1.01e-9, "b"))
+  model = pca.fit([[0.0, 0.0], [1.0, -1.0 - gap * F64(2.0).sqrt()]], ["a", "b"], 1.0)
+  strongest = model.strongest_columns(0, 2)
+  expect strongest[0].column == first
+  expect strongest[0].weight > 0.0 and strongest[1].weight < 0.0
+}

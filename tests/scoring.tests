@@ -31,6 +31,17 @@ test "a new value in a constant column makes a row poor" {
   expect score.is_poor() and score.changed_constants == ["fixed"] and score.distance == 0.0
 }
 
+test "just the constants that changed are listed, in the table's order" {
+  rows: List<List<F64>> = [[1.0, 0.0, 2.0, 0.0, 4.0], [1.0, 9.0, 2.0, 0.0, 4.0]]
+  model = pca.fit(rows, ["m", "x", "z", "zero", "a"], 0.9)
+  expect model.score([0.0, 3.0, 7.0, -0.0, 5.0]).changed_constants == ["m", "z", "a"]
+  expect model.score([1.0, 3.0, 2.0, 5e-324, 4.0]).changed_constants == ["zero"]
+}
+
+test "a row that's exactly at the limit is described well" {
+  expect not pca.Score { distance: 3.0, limit: 3.0, changed_constants: [] }.is_poor()
+}
+
 test "a model with no components describes only its one row" {
   model = pca.fit([[1.0, 2.0], [1.0, 2.0]], ["a", "b"], 0.9)
   expect model.poor_rows([[1.0, 2.0], [1.0, 3.0]]) == [1]
@@ -77,6 +88,39 @@ test "rounding alone flags nothing, however far out the table or the row is" (
 test "if the training rows are rebuilt perfectly, a small departure is flagged" {
   model = pca.fit([[1.0, 2.0], [2.0, 4.0], [4.0, 8.0]], ["x", "y"], 0.9, each(pca.Scaling.all))
   expect model.poor_rows([[3.0, 6.0], [3.0, 6.000001]]) == [1]
+}
+
+// The second direction is dropped as noise. The rows that it moves are at the mean, and so their
+// own size excuses nothing.
+test "a training row isn't flagged for a direction that was dropped as noise" {
+  rows: List<List<F64>> = [[-1.0, 0.0], [1.0, 0.0], [0.0, 9e-11], [0.0, -9e-11]]
+  model = pca.fit(rows, ["x", "y"], 1.0)
+  expect model.all_shares.size == 1 and model.score(rows[2]).distance.is_near(9e-11, 1e-20)
+  expect model.poor_rows(rows).is_empty()
+  expect model.poor_rows([[0.0, 2e-10]]) == [0]
+}
+
+// Near 1e12, floats are 0.00012 apart.
+test "a large row's last digit is excused, but not ten times that" {
+  rows: List<List<F64>> = [[1e12, 1e12], [1e12 + 1.0, 1e12 + 1.0], [1e12 + 2.0, 1e12 + 2.0]]
+  model = pca.fit(rows, ["x", "y"], 0.9, each(pca.Scaling.all))
+  expect model.poor_rows([[1e12, 1e12 + 0.00012], [1e12, 1e12 + 0.0012]]) == [1]
+}
+
+// Returns the limit for a row, when the training rows are at 3 and 4 on each side of a mean on the
+// x axis. Together they're the root of 50 from it, and they're rebuilt perfectly.
+fn rounding_limit(mean: F64, from_mean: F64, scaling: pca.Scaling) -> F64 {
+  rows = [-4.0, -3.0, 3.0, 4.0].map(x => List.filled_by(2, at => [mean + x, 1e30][at]))
+  pca.fit(rows, ["x", "fixed"], 1.0, scaling).score([mean + from_mean, 1e30]).limit
+}
+
+test "rounding's allowance has a part for the table, the row's reach and its last digits" {
+  scaling = each(pca.Scaling.all)
+  (mean, from_mean) = each((0.0, 0.0), (0.0, -1000.0), (1e12, 0.0), (-1e6, 5.0))
+  scale = if scaling is :unit_variance { F64(50.0 / 3.0).sqrt() } else { 1.0 }
+  reach = F64(50.0).sqrt() + from_mean.abs()
+  expected = (1e-10 * reach + 4.440892098500626e-16 * (mean + from_mean).abs()) / scale
+  expect rounding_limit(mean, from_mean, scaling).is_near(expected, 1e-12 * expected)
 }
 
 test "a row that can't be scored is refused, and not passed as good" {
