@@ -11,6 +11,8 @@ test "a value that isn't finite is refused, with its place" {
   expect check_table(rows, ["a", "b"]) fails :bad_row(2, :not_finite(1))
 }
 
+expect check_row([1.0, F64.nan(), F64.infinity()], 3) fails :not_finite(1)
+
 test "a share is above 0 and at most 1" {
   expect check_share(each(1e-300, 0.5, 1.0)) succeeds
   expect check_share(each(0.0, -0.5, 1.0000001, 95.0, F64.nan())) fails :share_out_of_range

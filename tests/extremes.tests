@@ -1,6 +1,6 @@
 import pca
 import random
-import ./helpers { Height, Width, dot, expect_near, names_for }
+import ./helpers { Height, Width, dot, expect_near, names_for, random_table }
 
 const awkward: List<F64> = [
   0.0,
@@ -129,6 +129,14 @@ test "with scaling, refusal begins where a standard deviation overflows" {
   expect pca.fit([[-1.272e308], [1.272e308]], ["a"], 1.0, :unit_variance) fails :spread_out_of_range
 }
 
+// The standard deviation fits, but the last value is further from the mean than a float can hold.
+test "a far outlier is scaled, or without scaling is refused" {
+  var rows = List.filled_by(100, at => List.filled_by(2, column => [1.7e308, F64(at)][column]))
+  rows.push([-1.7e308, 50.0])
+  expect pca.fit(rows, ["a", "b"], 0.9) fails :spread_out_of_range
+  expect pca.fit(rows, ["a", "b"], 1.0, :unit_variance).poor_rows(rows).is_empty()
+}
+
 test "a component's variance has to fit even if its columns' do" {
   rows: List<List<F64>> = [[-1e154, -1e154], [0.0, 0.0], [1e154, 1e154]]
   expect pca.fit(rows, ["a", "b"], 0.9) fails :spread_out_of_range
@@ -138,4 +146,25 @@ test "only a component that's kept has to have a variance that fits" {
   rows: List<List<F64>> = [[1e-150, 0.0], [-1e-150, 0.0], [0.0, 1e-156], [0.0, -1e-156]]
   expect pca.fit(rows, ["a", "b"], 0.9) succeeds
   expect pca.fit(rows, ["a", "b"], 1.0) fails :spread_out_of_range
+}
+
+test "any row of awkward numbers gets finite answers, or is too large" (
+  seed: u32,
+  height: Height,
+  width: Width,
+  scaling: pca.Scaling,
+) {
+  model = pca.fit(random_table(seed, height, width), names_for(width), 0.8, scaling)
+  var rng = random.new(seed)
+  row = List.filled_by(width, _ => awkward[rng.below(awkward.size)])
+  (score, rebuilt) = (model.score(row), model.rebuild(model.project(row))) catch problem {
+    expect problem == :too_large and row.any(value => value.abs() > 1e300)
+    return
+  }
+
+  // The difference is halved, since it may overflow before it's scaled.
+  for at, column in model.columns {
+    lost = (0.5 * row[at] - 0.5 * rebuilt[at]).abs() / column.scale * 2.0
+    expect score.distance >= 0.999 * lost - score.limit
+  }
 }

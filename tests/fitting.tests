@@ -104,6 +104,27 @@ test "a share that's met exactly needs no further component" {
   expect pca.fit(rows, ["x", "y"], 0.800001).components.size == 2
 }
 
+test "a share may be missed by 1e-12, and no more" {
+  rows: List<List<F64>> = [[2.0, 0.0], [-2.0, 0.0], [0.0, 1.0], [0.0, -1.0]]
+  expect pca.fit(rows, ["x", "y"], 0.8 + 0.99e-12).components.size == 1
+  expect pca.fit(rows, ["x", "y"], 0.8 + 1.01e-12).components.size == 2
+}
+
+test "a direction is noise below 1e-10 of the first one's spread" {
+  (spread, count) = each((0.99e-10, 1), (1.01e-10, 2))
+  rows: List<List<F64>> = [[1.0, 0.0], [-1.0, 0.0], [0.0, spread], [0.0, -spread]]
+  model = pca.fit(rows, ["x", "y"], 1.0)
+  expect model.components.size == count and model.all_shares.size == count
+}
+
+test "a model that keeps every direction has a share of exactly 1" (
+  seed: u32,
+  height: Height,
+  width: Width,
+) {
+  expect pca.fit(random_table(seed, height, width), names_for(width), 1.0).kept_share() == 1.0
+}
+
 test "columns that say the same thing make one component, even for a share of 1" {
   rows = [18.3, 21.7, 19.1, 24.9, 16.2].map(
     celsius => List.filled_by(3, at => [celsius, celsius * 1.8 + 32.0, celsius + 273.15][at])
