@@ -211,12 +211,40 @@ pub fn Model.score(self, row: [F64], tolerance: Tolerance = default_tolerance) -
     }
   }
 
+  // Just the constant columns that changed are listed, in the table's order.
+  claim if succeeds {
+    result.changed_constants
+      == range_list(0, @columns.size)
+        .filter(at => @columns[at].is_constant and row[at] != @columns[at].mean())
+        .map(at => @columns[at].name)
+  }
+
+  // A row that's within the caller's tolerance and keeps the constants is never flagged.
+  spec keeps_constants = every at, column in @columns {
+    if column.is_constant { row[at] == column.mean() }
+  }
+
+  claim if succeeds and keeps_constants and result.distance <= tolerance * @typical_distance {
+    not result.is_poor()
+  }
+
+  // One that's beyond it is always flagged, unless rounding could explain that.
+  claim if succeeds {
+    result.is_poor() == (result.distance > result.limit or not keeps_constants)
+  }
+
+  claim if succeeds {
+    result.limit == max(tolerance * @typical_distance, @rounding_distance(row, @standardize(row)))
+  }
+
+  // The distance is what projecting the row and rebuilding it loses, before it's scaled back.
+  claim if succeeds {
+    identical(result.distance, vectors.length(@lost_from(@standardize(row))))
+  }
+
   input.check_row(row, @columns.size)
   point = @standardize(row)
-  var lost = @point_at(@coordinates_of(point))
-  vectors.add_scaled(edit lost, point, -1.0)
-
-  distance = vectors.length(refuse_overflow(lost))
+  distance = vectors.length(refuse_overflow(@lost_from(point)))
   limit = max(tolerance * @typical_distance, @rounding_distance(row, point))
   if not distance.is_finite() or not limit.is_finite() { fail :too_large }
   Score { distance, limit, changed_constants: @changed_constants(row) }
@@ -232,6 +260,25 @@ pub fn Model.poor_rows(
   rows: [List<F64>],
   tolerance: Tolerance = default_tolerance,
 ) -> List<Int> fails TableProblem {
+  claim succeeds == every row in rows { @score(row, tolerance) returns _ }
+  claim if fails {
+    fails :bad_row(at, _) and 0 <= at < rows.size and not (@score(rows[at], tolerance) returns _)
+  }
+
+  // A row is listed exactly when its score is poor.
+  claim if succeeds {
+    every at, row in rows {
+      if @score(row, tolerance) returns score { result.has(at) == score.is_poor() }
+    }
+  }
+
+  // Nothing else is listed, and nothing twice.
+  claim if succeeds {
+    every i, at in result {
+      0 <= at < rows.size and every j in 0..i { result[j] < at }
+    }
+  }
+
   var positions = List<Int>()
   for at, row in rows {
     score = @score(row, tolerance) catch problem { fail :bad_row(at, problem) }
@@ -249,6 +296,12 @@ fn Model.rounding_distance(self, row: [F64], point: [F64]) -> F64 {
 }
 
 fn Model.changed_constants(self, row: [F64]) -> List<Text> {
+  require row.size == @columns.size
+
+  claim result.is_empty() == every at, column in @columns {
+    if column.is_constant { row[at] == column.mean() }
+  }
+
   var names = List<Text>()
   for at, column in @columns {
     if column.is_constant and row[at] != column.mean() { names.push(column.name) }
@@ -273,6 +326,18 @@ fn Model.point_at(self, coordinates: [F64]) -> List<F64> {
   }
 
   point
+}
+
+// Returns how a point's rebuilt self differs from it.
+fn Model.lost_from(self, point: [F64]) -> List<F64> {
+  claim result.size == @columns.size
+  claim every at, difference in result {
+    identical(difference, @point_at(@coordinates_of(point))[at] - point[at])
+  }
+
+  var lost = @point_at(@coordinates_of(point))
+  vectors.add_scaled(edit lost, point, -1.0)
+  lost
 }
 
 fn refuse_overflow(take numbers: List<F64>) -> List<F64> fails RowProblem {
