@@ -180,6 +180,12 @@ pub fn Model.project(self, row: [F64]) -> List<F64> fails RowProblem {
   claim if succeeds { input.is_row(result, @components.size) }
   claim if input.is_row(row, @columns.size) { succeeds or fails :too_large } else { fails }
 
+  // Only what was learned in training goes into the centering and scaling.
+  spec point = range_list(0, @columns.size).map(at => @columns[at].standardize(row[at]))
+  claim if succeeds {
+    every at, component in @components { result[at] == math.dot(component.weights, point) }
+  }
+
   input.check_row(row, @columns.size)
   refuse_overflow(@coordinates_of(@standardize(row)))
 }
@@ -191,6 +197,13 @@ pub fn Model.rebuild(self, coordinates: [F64]) -> List<F64> fails RowProblem {
     succeeds or fails :too_large
   } else {
     fails
+  }
+
+  // A constant column comes back exactly, whatever the coordinates are.
+  claim if succeeds {
+    every at, column in @columns {
+      if column.is_constant { identical(result[at], column.mean()) }
+    }
   }
 
   input.check_row(coordinates, @components.size)
