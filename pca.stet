@@ -53,6 +53,7 @@ pub type Model {
   claim every component in @components {
     component.variance.is_finite() and component.variance > 0.0
   }
+  claim every component in @components { weights.is_oriented(component.weights) }
 
 // Finds the fewest components that preserve `share` of the table's variance, such as 0.95. Each
 // row has a value for each name.
@@ -137,12 +138,16 @@ fn variance_along(singular: svd.Singular, row_count: Int) -> F64 fails TableProb
   variance
 }
 
-// Fixes the sign of a direction among the varying columns, and puts back the constant ones.
+// Puts the constant columns back into a direction among the varying ones, and fixes its sign.
 fn weights_by_column(direction: [F64], measured: [Column]) -> List<F64> {
-  oriented = weights.oriented(direction)
+  claim weights.is_oriented(result) and result.size == measured.size
+  claim every at, column in measured {
+    if column.is_constant { result[at] == 0.0 }
+  }
+
   var by_column = List.filled(measured.size, 0.0)
-  for index, at in varying_positions(measured) { by_column[at] = oriented[index] }
-  by_column
+  for index, at in varying_positions(measured) { by_column[at] = direction[index] }
+  weights.oriented(by_column)
 }
 
 // The share of the training table's variance that the kept components explain.

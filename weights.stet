@@ -6,9 +6,27 @@ import ./linear/vectors
 // columns always get weights of the same size, and rounding mustn't be what breaks them.
 const tie_slack = 1e-9
 
+// Whether `weight` is as strong as `other`, or ties with it.
+pub spec fn matches(weight: F64, other: F64) -> Bool { weight.abs() >= other.abs() - 1e-9 }
+
+// Whether the weight at `at` is the first that no other beats.
+pub spec fn is_strongest(weights: [F64], at: Int) -> Bool {
+  0 <= at < weights.size
+    and (every other in weights { matches(weights[at], other) })
+    and every earlier in 0..at {
+      any other in weights { not matches(weights[earlier], other) }
+    }
+}
+
+// The sign convention.
+pub spec fn is_oriented(weights: [F64]) -> Bool {
+  any at in 0..weights.size { is_strongest(weights, at) and weights[at] >= 0.0 }
+}
+
 // Returns the position of the weight that's largest in size, or of the first of those that tie.
 fn strongest(weights: [F64]) -> Size {
   claim result < weights.size
+  claim is_strongest(weights, result)
 
   largest = vectors.largest_magnitude(weights)
   weights.find_where(weight => weight.abs() >= largest - tie_slack)
@@ -32,5 +50,12 @@ pub fn rank(weights: [F64], count: Size) -> List<Int> {
 // A direction and its opposite explain the same variation. This returns the one whose strongest
 // weight is positive.
 pub fn oriented(weights: [F64]) -> List<F64> {
-  if weights[strongest(weights)] < 0.0 { weights.map(weight => -weight) } else { copy weights }
+  claim is_oriented(result)
+  claim result.size == weights.size
+  claim result == weights or every at, weight in weights { result[at] == -weight }
+
+  if weights[strongest(weights)] >= 0.0 { return copy weights }
+
+  // A constant column's 0 is left alone, since -0 prints as such.
+  weights.map(weight => if weight == 0.0 { weight } else { -weight })
 }

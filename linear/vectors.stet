@@ -8,8 +8,19 @@ pub const negligible_square = 1e-36
 
 // Returns the largest absolute value, or 0 if there are no numbers.
 pub fn largest_magnitude(numbers: [F64]) -> F64 {
+  claim result.is_nan() or every number in numbers { number.abs() <= result }
+  claim result.is_nan() or result == 0.0 or any number in numbers { number.abs() == result }
+
   var largest = 0.0
-  for number in numbers { largest = max(largest, number.abs()) }
+  for at, number in numbers {
+    invariant largest.is_nan() or every earlier in numbers[..at] { earlier.abs() <= largest }
+    invariant largest.is_nan()
+      or largest == 0.0
+      or any earlier in numbers[..at] { earlier.abs() == largest }
+
+    largest = max(largest, number.abs())
+  }
+
   largest
 }
 

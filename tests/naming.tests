@@ -50,3 +50,9 @@ test "weights tie when they're within 1e-9, for both the sign and the ranking" {
   expect strongest[0].column == first
   expect strongest[0].weight > 0.0 and strongest[1].weight < 0.0
 }
+
+test "a constant column's weight is a plain 0, whichever way the direction was turned" {
+  (x, y) = (each(-1.0, 1.0), each(-2.0, -0.5, 0.5, 2.0))
+  model = pca.fit([[0.0, 5.0, 0.0], [x, 5.0, y]], ["a", "fixed", "b"], 0.9)
+  expect "{model.components[0].weights[1]}" == "0"
+}
