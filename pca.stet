@@ -49,6 +49,9 @@ pub type Model {
   pub readonly typical_distance: F64,  // The root mean square of the training rows' distances.
   noise_distance: F64,  // The most that the directions dropped as noise add to a training row's.
 }
+  claim every at, column in @columns {
+    every earlier in 0..at { @columns[earlier].name != column.name }
+  }
   claim every component in @components { component.weights.size == @columns.size }
   claim every component in @components {
     component.variance.is_finite() and component.variance > 0.0
@@ -129,6 +132,14 @@ fn decompose_varying(rows: [List<F64>], measured: [Column]) -> List<svd.Singular
 }
 
 fn varying_positions(measured: [Column]) -> List<Int> {
+  claim result.size == measured.count(column => not column.is_constant)
+  claim every at in result { 0 <= at < measured.size and not measured[at].is_constant }
+  claim every i, at in result {
+    every j in 0..i { result[j] < at }
+  }
+
+  claim every at, column in measured { column.is_constant or result.has(at) }
+
   List.filled_by(measured.size, at => at).filter(at => not measured[at].is_constant)
 }
 
@@ -174,9 +185,69 @@ pub fn Model.constant_columns(self) -> List<Text> {
 pub fn Model.strongest_columns(self, index: Size, count: Size) -> List<Loading> {
   require index < @components.size
 
-  loadings = varying_positions(@columns)
-    .map(at => Loading { column: @columns[at].name, weight: @components[index].weights[at] })
-  weights.rank(loadings.map(loading => loading.weight), count).map(at => loadings[at])
+  spec own = @components[index].weights
+  claim result.size == min(count, @columns.count(column => not column.is_constant))
+
+  // Each is a column that varied and hasn't been named yet, with its own weight.
+  claim every place, loading in result {
+    any at, column in @columns {
+      is_left(column, result[..place])
+        and loading.column == column.name
+        and identical(loading.weight, own[at])
+    }
+  }
+
+  // No column that's named later, or not at all, is stronger.
+  claim every place, loading in result {
+    every at, column in @columns {
+      if is_left(column, result[..place]) { weights.matches(loading.weight, own[at]) }
+    }
+  }
+
+  // A column is only passed over for a later one in the table if something that's left beats it.
+  claim every place, loading in result {
+    every at, column in @columns {
+      if is_left(column, result[..place])
+          and @columns[at + 1..].any(later => later.name == loading.column) {
+        any other, rival in @columns {
+          is_left(rival, result[..place]) and not weights.matches(own[at], own[other])
+        }
+      }
+    }
+  }
+
+  varying = varying_positions(@columns)
+  strengths = varying.map(at => @components[index].weights[at])
+  ranked = weights.rank(strengths, count)
+  named = ranked.map(i => Loading { column: @columns[varying[i]].name, weight: strengths[i] })
+  prove every place in 0..named.size {
+    every i, at in varying {
+      is_left(@columns[at], named[..place]) == not ranked[..place].has(i)
+    }
+  }
+
+  prove every place in 0..named.size {
+    every i, at in varying {
+      if @columns[at + 1..].any(later => later.name == named[place].column) { i < ranked[place] }
+    }
+  }
+
+  prove every place in 0..named.size {
+    every i, at in varying {
+      if i < ranked[place] and is_left(@columns[at], named[..place]) {
+        any other in varying {
+          is_left(@columns[other], named[..place]) and not weights.matches(own[at], own[other])
+        }
+      }
+    }
+  }
+
+  named
+}
+
+// Whether a column may still be named, after those in `named`.
+spec fn is_left(column: Column, named: [Loading]) -> Bool {
+  not column.is_constant and every loading in named { loading.column != column.name }
 }
 
 // Compresses a row to its coordinate along each component. The row is centered and scaled as the

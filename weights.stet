@@ -23,6 +23,21 @@ pub spec fn is_oriented(weights: [F64]) -> Bool {
   any at in 0..weights.size { is_strongest(weights, at) and weights[at] >= 0.0 }
 }
 
+// Whether `at` comes next after the positions in `ranked`: of those that are left, it's the first
+// whose weight no other beats.
+pub spec fn is_next(weights: [F64], ranked: [Int], at: Int) -> Bool {
+  0 <= at < weights.size
+    and not ranked.has(at)
+    and (every other in 0..weights.size {
+      ranked.has(other) or matches(weights[at], weights[other])
+    })
+    and every earlier in 0..at {
+      ranked.has(earlier) or any other in 0..weights.size {
+        not ranked.has(other) and not matches(weights[earlier], weights[other])
+      }
+    }
+}
+
 // Returns the position of the weight that's largest in size, or of the first of those that tie.
 fn strongest(weights: [F64]) -> Size {
   claim result < weights.size
@@ -36,10 +51,30 @@ fn strongest(weights: [F64]) -> Size {
 // Returns the positions of the `count` strongest weights, strongest first, or of all of them if
 // there are fewer.
 pub fn rank(weights: [F64], count: Size) -> List<Int> {
+  claim result.size == min(count, weights.size)
+  claim every place, at in result { is_next(weights, result[..place], at) }
+
   var positions = List.filled_by(weights.size, i => i), unranked = copy weights
   var ranked = List<Int>()
-  for _ in 0..min(count, weights.size) {
+  for done in 0..min(count, weights.size) {
+    invariant ranked.size == done
+      and positions.size == weights.size - done
+      and unranked.size == positions.size
+    invariant every i, position in positions {
+      0 <= position < weights.size
+        and identical(unranked[i], weights[position])
+        and not ranked.has(position)
+    }
+
+    invariant every i, position in positions {
+      every j in 0..i { positions[j] < position }
+    }
+
+    invariant every position in 0..weights.size { ranked.has(position) or positions.has(position) }
+    invariant every place, position in ranked { is_next(weights, ranked[..place], position) }
+
     at = strongest(unranked)
+    prove is_next(weights, ranked, positions[at])
     _ = unranked.remove(at)
     ranked.push(positions.remove(at))
   }
