@@ -8,6 +8,7 @@ import ./input
 import ./linear/svd
 import ./linear/vectors
 import ./selection
+import ./spread
 import ./weights
 
 pub type Scaling = columns.Scaling
@@ -56,6 +57,10 @@ pub type Model {
   claim every component in @components {
     component.variance.is_finite() and component.variance > 0.0
   }
+  claim every at, component in @components {
+    every earlier in 0..at { @components[earlier].variance >= component.variance }
+  }
+
   claim every component in @components { weights.is_oriented(component.weights) }
 
 // Finds the fewest components that preserve `share` of the table's variance, such as 0.95. Each
@@ -88,6 +93,13 @@ pub fn fit(rows: [List<F64>], names: [Text], share: F64, scaling: Scaling = :cen
     }
   }
 
+  // No direction has a larger share than one before it, so none that's dropped beats a kept one.
+  claim if succeeds {
+    every at, later in result.all_shares {
+      every earlier in 0..at { not (later > result.all_shares[earlier]) }
+    }
+  }
+
   // The fewest leading components that reach the share are kept.
   claim if succeeds {
     selection.is_fewest(result.components.size, result.all_shares, share)
@@ -100,18 +112,16 @@ pub fn fit(rows: [List<F64>], names: [Text], share: F64, scaling: Scaling = :cen
   input.check_table(rows, names)
   input.check_share(share)
 
-  measured = List.filled_by(names.size, at => {
-    columns.measure(names[at], rows.map(row => row[at]), scaling)
-      else fail TableProblem.spread_out_of_range
-  })
-
+  measured = measure_columns(rows, names, scaling)
   singulars = decompose_varying(rows, measured)
   values = singulars.map(singular => singular.value)
-  total = vectors.length(values)
-  all_shares = values.map(value => (value / total).powi(2))
+  all_shares = spread.shares_of(singulars)
   kept = selection.count_to_keep(all_shares, share)
+  variances = spread.variances_of(singulars[..kept], rows.size)
+  if not variances.all(variance => spread.is_in_range(variance)) { fail :spread_out_of_range }
+
   components = List.filled_by(kept, at => Component {
-    variance: variance_along(singulars[at], rows.size),
+    variance: variances[at],
     share: all_shares[at],
     weights: weights_by_column(singulars[at].direction, measured),
   })
@@ -121,12 +131,31 @@ pub fn fit(rows: [List<F64>], names: [Text], share: F64, scaling: Scaling = :cen
     components,
     all_shares,
     typical_distance: vectors.length(values[kept..]) / F64(rows.size).sqrt(),
-    noise_distance: svd.noise_ratio * total,
+    noise_distance: svd.noise_ratio * vectors.length(values),
   }
+}
+
+fn measure_columns(rows: [List<F64>], names: [Text], scaling: Scaling) -> List<Column>
+    fails TableProblem {
+  claim succeeds or fails :spread_out_of_range
+  claim if succeeds {
+    result.size == names.size and every at, column in result {
+      column.name == names[at]
+        and column.is_constant == rows.all(row => row[at] == rows[0][at])
+        and if column.is_constant { column.mean() == rows[0][at] }
+    }
+  }
+
+  List.filled_by(names.size, at => {
+    columns.measure(names[at], rows.map(row => row[at]), scaling)
+      else fail TableProblem.spread_out_of_range
+  })
 }
 
 // Decomposes the centered and scaled table, without its constant columns.
 fn decompose_varying(rows: [List<F64>], measured: [Column]) -> List<svd.Singular> {
+  claim svd.is_descending(result)
+
   varying = varying_positions(measured)
   svd.decompose(rows.map(row => varying.map(at => measured[at].standardize(row[at]))))
 }
@@ -141,12 +170,6 @@ fn varying_positions(measured: [Column]) -> List<Int> {
   claim every at, column in measured { column.is_constant or result.has(at) }
 
   List.filled_by(measured.size, at => at).filter(at => not measured[at].is_constant)
-}
-
-fn variance_along(singular: svd.Singular, row_count: Int) -> F64 fails TableProblem {
-  variance = singular.value * (singular.value / F64(row_count - 1))
-  if not variance.is_finite() or variance < F64.smallest_normal() { fail :spread_out_of_range }
-  variance
 }
 
 // Puts the constant columns back into a direction among the varying ones, and fixes its sign.

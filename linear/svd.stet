@@ -11,11 +11,19 @@ import ./vectors
 pub const noise_ratio = 1e-10
 
 // `direction` is a unit vector, and `value` is the length of the matrix times it.
-pub data Singular { value: F64, direction: List<F64> }
+pub data Singular { value: F64, direction: List<F64> } where value >= 0.0
+
+pub spec fn is_descending(singulars: [Singular]) -> Bool {
+  every at, singular in singulars {
+    every earlier in 0..at { singulars[earlier].value >= singular.value }
+  }
+}
 
 // Returns the singular values that aren't noise, largest first. The rows have to be equally long,
 // and their numbers finite. A value that's too large for an F64 is infinite.
 pub fn decompose(take rows: List<List<F64>>) -> List<Singular> {
+  claim is_descending(result)
+
   largest = vectors.largest_magnitude(rows.map(row => vectors.largest_magnitude(row)))
   if largest == 0.0 { return [] }
 
@@ -28,6 +36,7 @@ pub fn decompose(take rows: List<List<F64>>) -> List<Singular> {
   is_wide = rows.size < rows[0].size
   var singulars = if is_wide { by_rows(rows) } else { by_columns(transposed(rows)) }
   for edit singular in singulars { singular.value = singular.value.ldexp(exponent) }
+  singulars.sort_by(singular => -singular.value)
   singulars
 }
 
@@ -65,6 +74,5 @@ fn by_rotations(take rows: List<List<F64>>) -> List<Singular> {
     }
   }
 
-  singulars.sort_by(singular => -singular.value)
   singulars
 }
