@@ -2,6 +2,7 @@
 
 import math
 import ./linear/vectors
+import ./spread
 
 // `center_only` leaves the columns in their own units, which suits columns that share one.
 // `unit_variance` also divides each by its standard deviation, so that they all count equally.
@@ -23,6 +24,7 @@ pub type Column {
 // Measures a column of finite values. Returns none if they vary, and their spread doesn't fit.
 internal fn measure(name: Str, values: [F64], scaling: Scaling) -> Column? {
   require values.size >= 2
+  claim (result is not none) == fits(values, scaling)
   claim if result is some(column) {
     column.name == name and column.is_constant == values.all(value => value == values[0])
   }
@@ -36,7 +38,7 @@ internal fn measure(name: Str, values: [F64], scaling: Scaling) -> Column? {
 
   half_offset = half_offset_of(values)
   deviation = deviation_of(values, half_offset)
-  if not deviation.is_finite() or deviation < F64.smallest_normal() { return none }
+  if not spread.is_in_range(deviation) { return none }
 
   // The first component's variance is at least any column's, so it would overflow too. Refusing
   // that here keeps the centered values finite.
@@ -48,6 +50,14 @@ internal fn measure(name: Str, values: [F64], scaling: Scaling) -> Column? {
   }
 
   Column { name, is_constant: false, scale, origin, half_offset }
+}
+
+// Whether a column is constant, or has a standard deviation that a float holds. Left in its own
+// units, its variance mustn't overflow either.
+internal spec fn fits(values: [F64], scaling: Scaling) -> Bool {
+  if values.size < 2 or values.all(value => value == values[0]) { return true }
+  deviation = deviation_of(values, half_offset_of(values))
+  spread.is_normal(deviation) and (scaling is :unit_variance or (deviation * deviation).is_finite())
 }
 
 // Returns half of the mean's offset from the first value.

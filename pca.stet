@@ -71,6 +71,18 @@ pub fn fit(rows: [List<F64>], names: [Text], share: F64, scaling: Scaling = :cen
   spec is_valid = input.is_table(rows, names) and 0.0 < share <= 1.0
   claim if is_valid { succeeds or fails :spread_out_of_range } else { fails }
 
+  // That takes a column's standard deviation, or a kept variance, that a float can't hold.
+  spec columns_fit = every at in 0..names.size { columns.fits(values_at(rows, at), scaling) }
+  claim if is_valid {
+    if measure_columns(rows, names, scaling) returns measured {
+      columns_fit
+        and succeeds == kept_variances(decompose_varying(rows, measured), rows.size, share)
+          .all(variance => spread.is_normal(variance))
+    } else {
+      fails and not columns_fit
+    }
+  }
+
   // A column is set aside exactly when it never varies, and then it has no weight.
   claim if succeeds {
     result.columns.size == names.size and every at, column in result.columns {
@@ -116,8 +128,8 @@ pub fn fit(rows: [List<F64>], names: [Text], share: F64, scaling: Scaling = :cen
   singulars = decompose_varying(rows, measured)
   values = singulars.map(singular => singular.value)
   all_shares = spread.shares_of(singulars)
-  kept = selection.count_to_keep(all_shares, share)
-  variances = spread.variances_of(singulars[..kept], rows.size)
+  variances = kept_variances(singulars, rows.size, share)
+  kept = variances.size
   if not variances.all(variance => spread.is_in_range(variance)) { fail :spread_out_of_range }
 
   components = List.filled_by(kept, at => Component {
@@ -137,7 +149,10 @@ pub fn fit(rows: [List<F64>], names: [Text], share: F64, scaling: Scaling = :cen
 
 fn measure_columns(rows: [List<F64>], names: [Text], scaling: Scaling) -> List<Column>
     fails TableProblem {
+  proved require input.is_table(rows, names)
+
   claim succeeds or fails :spread_out_of_range
+  claim succeeds == every at in 0..names.size { columns.fits(values_at(rows, at), scaling) }
   claim if succeeds {
     result.size == names.size and every at, column in result {
       column.name == names[at]
@@ -146,11 +161,16 @@ fn measure_columns(rows: [List<F64>], names: [Text], scaling: Scaling) -> List<C
     }
   }
 
-  List.filled_by(names.size, at => {
-    columns.measure(names[at], rows.map(row => row[at]), scaling)
-      else fail TableProblem.spread_out_of_range
-  })
+  var measured = List<Column>()
+  for at, name in names {
+    column = columns.measure(name, values_at(rows, at), scaling) else fail :spread_out_of_range
+    measured.push(column)
+  }
+
+  measured
 }
+
+fn values_at(rows: [List<F64>], at: Int) -> List<F64> { rows.map(row => row[at]) }
 
 // Decomposes the centered and scaled table, without its constant columns.
 fn decompose_varying(rows: [List<F64>], measured: [Column]) -> List<svd.Singular> {
@@ -158,6 +178,16 @@ fn decompose_varying(rows: [List<F64>], measured: [Column]) -> List<svd.Singular
 
   varying = varying_positions(measured)
   svd.decompose(rows.map(row => varying.map(at => measured[at].standardize(row[at]))))
+}
+
+// Returns the variances of the fewest leading directions that reach `share`.
+fn kept_variances(singulars: [svd.Singular], row_count: Size, share: F64) -> List<F64> {
+  proved require svd.is_descending(singulars)
+
+  claim selection.is_fewest(result.size, spread.shares_of(singulars), share)
+
+  kept = selection.count_to_keep(spread.shares_of(singulars), share)
+  spread.variances_of(singulars[..kept], row_count)
 }
 
 fn varying_positions(measured: [Column]) -> List<Int> {

@@ -3,6 +3,11 @@
 import ./linear/svd
 import ./linear/vectors
 
+// The limits that NOTES.md gives.
+pub spec fn is_normal(spread: F64) -> Bool {
+  2.2250738585072014e-308 <= spread <= 1.7976931348623157e308
+}
+
 // Whether an F64 holds a standard deviation or a variance with all its digits.
 pub fn is_in_range(spread: F64) -> Bool { spread.is_finite() and spread >= F64.smallest_normal() }
 
