@@ -53,8 +53,28 @@ pub spec fn is_table(rows: [List<F64>], names: [Text]) -> Bool {
     }
 }
 
+// Whether `problem` is something that's really wrong with the row.
+pub spec fn is_fault_of_row(problem: RowProblem, row: [F64], width: Int) -> Bool {
+  match problem {
+    :wrong_size(expected, found) => expected == width and found == row.size and found != expected
+    :not_finite(position) => 0 <= position < row.size and not row[position].is_finite()
+    :too_large => false
+  }
+}
+
+pub spec fn is_fault_of_table(problem: TableProblem, rows: [List<F64>], names: [Text]) -> Bool {
+  match problem {
+    :no_columns => names.size == 0
+    :repeated_name(name) => any at in 0..names.size { names[at] == name and names[..at].has(name) }
+    :too_few_rows(count) => count == rows.size and count < 2
+    :bad_row(at, fault) => 0 <= at < rows.size and is_fault_of_row(fault, rows[at], names.size)
+    :share_out_of_range | :spread_out_of_range => false
+  }
+}
+
 pub fn check_row(row: [F64], width: Size) fails RowProblem {
   claim succeeds == is_row(row, width)
+  claim if fails problem { is_fault_of_row(problem, row, width) }
 
   if row.size != width { fail :wrong_size(width, row.size) }
   if row.find_where(value => not value.is_finite()) is some(position) { fail :not_finite(position) }
@@ -62,6 +82,7 @@ pub fn check_row(row: [F64], width: Size) fails RowProblem {
 
 pub fn check_table(rows: [List<F64>], names: [Text]) fails TableProblem {
   claim succeeds == is_table(rows, names)
+  claim if fails problem { is_fault_of_table(problem, rows, names) }
 
   if names.is_empty() { fail :no_columns }
 

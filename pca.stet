@@ -71,7 +71,13 @@ pub fn fit(rows: [List<F64>], names: [Text], share: F64, scaling: Scaling = :cen
   spec is_valid = input.is_table(rows, names) and 0.0 < share <= 1.0
   claim if is_valid { succeeds or fails :spread_out_of_range } else { fails }
 
-  // That takes a column's standard deviation, or a kept variance, that a float can't hold.
+  // The reason that's given for a bad one is true.
+  claim if not is_valid and fails problem {
+    input.is_fault_of_table(problem, rows, names)
+      or (problem is :share_out_of_range and not (0.0 < share <= 1.0))
+  }
+
+  // Refusing a good one takes a column's deviation, or a kept variance, that a float can't hold.
   spec columns_fit = every at in 0..names.size { columns.fits(values_at(rows, at), scaling) }
   claim if is_valid {
     if measure_columns(rows, names, scaling) returns measured {
