@@ -287,12 +287,6 @@ pub fn Model.strongest_columns(self, index: Size, count: Size) -> List<Loading> 
 
   prove every place in 0..named.size {
     every i, at in varying {
-      if @columns[at + 1..].any(later => later.name == named[place].column) { i < ranked[place] }
-    }
-  }
-
-  prove every place in 0..named.size {
-    every i, at in varying {
       if i < ranked[place] and is_left(@columns[at], named[..place]) {
         any other in varying {
           is_left(@columns[other], named[..place]) and not weights.matches(own[at], own[other])

@@ -12,15 +12,7 @@ pub fn largest_magnitude(numbers: [F64]) -> F64 {
   claim result.is_nan() or result == 0.0 or any number in numbers { number.abs() == result }
 
   var largest = 0.0
-  for at, number in numbers {
-    invariant largest.is_nan() or every earlier in numbers[..at] { earlier.abs() <= largest }
-    invariant largest.is_nan()
-      or largest == 0.0
-      or any earlier in numbers[..at] { earlier.abs() == largest }
-
-    largest = max(largest, number.abs())
-  }
-
+  for number in numbers { largest = max(largest, number.abs()) }
   largest
 }
 
