@@ -2,7 +2,7 @@
 
 ## Open questions about the spec
 - **What is a row that the model "describes poorly"?** We take it to be one that the model can't rebuild: it lies more than three times as far from its rebuilt self as the training rows typically do (the caller can change the three), or it has a new value in a column that was constant. A row that's extreme but follows the usual pattern is rebuilt well, and isn't flagged.
-- **Is a column that barely moves constant?** We say no: only one whose values are all equal. So with scaling on, a column that holds just 0.3 and 0.1 + 0.2 counts as much as any other.
+- **Is a column that barely moves constant?** We say no: only one whose values are all equal. So with scaling on, a column that holds just 0.3 and 0.1 + 0.2 counts as much as any other. Its last digit is then worth standard deviations, so it also raises every score's allowance for rounding to several of them, which can hide a poor row.
 - **Does "scoring" mean a row's coordinates, as in some textbooks?** The spec lists it beside projecting, so we take it to mean measuring how well the model describes the row.
 
 ## Rules that must always hold

@@ -56,15 +56,26 @@ The singular value decomposition is a pivoted QR followed by Jacobi rotations, o
 
 ## What's proved, and what's tested
 
-These are proved, for calls that return:
-- `fit` refuses a bad table or share. It refuses a good one only as `spread_out_of_range`. When it does that is only tested.
-- A column is set aside and listed exactly when all its values are equal, and it then has a weight of 0 in every component.
+These are proved, for calls that return. Each says where its proof stops.
+
+**Fitting**
+- `fit` refuses a bad table or share, with a reason that's true of it.
+- It refuses a good one only as `spread_out_of_range`, and exactly when a column's standard deviation or a kept component's variance, as it works them out, is outside the range in NOTES.md. Without scaling, a column whose variance overflows counts too. Working those out is only tested, and so is the fact that a table of ordinary numbers is always accepted.
+- A column is set aside and listed exactly when all its values are equal. It then has a weight of 0 in every component, `rebuild` gives its value back exactly, and a new row's value there doesn't affect `project`.
+- No component's `variance` is larger than the one before it, and the same goes for `all_shares`. That each is the true variance along its weights is only tested.
 - Given the directions' shares, the model keeps the fewest leading ones that reach the requested share to within 1e-12, or all of them for a share of 1. Working out those shares is only tested.
-- `project`, `rebuild` and `score` refuse input of the wrong size, or with a NaN or an infinity, and refuse anything else only as `too_large`. `project` and `rebuild` return the right number of values.
-- A row with a new value in a constant column is scored as poor.
+- In each component, the first weight that's within 1e-9 of the largest in size isn't negative. That it isn't 0 either, and that the rows' order doesn't change it, is only tested.
 
-That variances, coordinates, rebuilt rows and scores are finite is checked on every call.
+**Using a model**
+- `strongest_columns` gives `count` different columns that varied, or all of them if there are fewer, each with its own weight. Each is the first in the table, of those not yet named, whose weight is within 1e-9 of the largest that's left.
+- `project`, `rebuild` and `score` refuse input of the wrong size, or with a NaN or an infinity, and refuse anything else only as `too_large`. When they do that is only tested. `project` and `rebuild` return the right number of values.
+- Each of `project`'s coordinates is a component's weights times the row, as the model's columns center and scale it. A score's `distance` is the length of what projecting and rebuilding loses from that centered row. The arithmetic of centering, scaling, rebuilding and lengths is only tested.
+- A score's `changed_constants` are just the constant columns in which the row has a new value, in the table's order.
+- A row is poor exactly when it changes a constant or its `distance` is over its `limit`. That limit is the larger of `tolerance` times `typical_distance` and an allowance for rounding. Working out those two is only tested, as is the rule that rounding alone flags nothing.
+- `poor_rows` gives exactly the rows whose score is poor, once each and in order. It fails only if a row can't be scored, and names such a row.
 
-All the arithmetic is only tested: that the components are perpendicular, in order and the directions of greatest spread, their signs and strongest columns, the centering and scaling, and the values that `project`, `rebuild` and `score` return. The tests compare these with a 50-digit reference, with a plain covariance matrix and with matrices whose answers are known, and try generated tables with ties, repeated columns and numbers from 5e-324 to 1.7e308.
+Checked on every call: that variances, coordinates, rebuilt rows and scores are finite, and that no singular value is negative, which the proof of the order relies on.
+
+Only tested, besides what's named above: that the components are perpendicular unit vectors in the directions of greatest spread, that a constant column changes nothing else about them, that the model's other numbers are finite, the order of `constant_columns`, `kept_share`, and that no good input causes a panic. The tests compare the arithmetic with a 50-digit reference, with a plain covariance matrix and with matrices whose answers are known. They try generated tables with ties, repeated columns and numbers from 5e-324 to 1.7e308, and values on each side of the thresholds in NOTES.md.
 
 NOTES.md has the choices that SPEC.md left open.

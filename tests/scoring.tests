@@ -107,6 +107,12 @@ test "a large row's last digit is excused, but not ten times that" {
   expect model.poor_rows([[1e12, 1e12 + 0.00012], [1e12, 1e12 + 0.0012]]) == [1]
 }
 
+test "a scaled column that varies only in its last digit raises the limit to several deviations" {
+  rows: List<List<F64>> = [[1.0, 0.3], [2.0, 0.1 + 0.2], [3.0, 0.3], [4.0, 0.1 + 0.2]]
+  model = pca.fit(rows, ["x", "barely"], 1.0, :unit_variance)
+  expect model.score(rows[0]).limit.is_near(4.16, 0.01) and model.poor_rows(rows).is_empty()
+}
+
 // Returns the limit for a row, when the training rows are at 3 and 4 on each side of a mean on the
 // x axis. Together they're the root of 50 from it, and they're rebuilt perfectly.
 fn rounding_limit(mean: F64, from_mean: F64, scaling: pca.Scaling) -> F64 {
