@@ -63,7 +63,7 @@ internal spec fn fits(values: [F64], scaling: Scaling) -> Bool {
 // Returns half of the mean's offset from the first value.
 fn half_offset_of(values: [F64]) -> F64 {
   (origin, count) = (values[0], F64(values.size))
-  math.sum_of(values, value => half_difference(value, origin) / count)
+  math.exact_sum(values.map(value => half_difference(value, origin) / count))
 }
 
 // Returns the sample standard deviation.

@@ -60,13 +60,13 @@ pub simd fn Factors.expand(self, vector: [F64]) -> List<F64> {
 // returns where on that axis it lands.
 fn turn_into_normal(edit vector: [F64]) -> F64 {
   // Landing on the far side avoids subtracting two numbers that are nearly equal.
-  landing = -vectors.length(vector).copysign(vector[0])
+  landing = -vectors.long_dot(vector, vector).sqrt().copysign(vector[0])
   vector[0] -= landing
-  size = vectors.length(vector)
+  size = vectors.long_dot(vector, vector).sqrt()
   for edit number in vector { number /= size }
   landing
 }
 
 inline fn reflect(edit vector: [F64], normal: [F64]) {
-  vectors.add_scaled(edit vector, normal, -2.0 * math.dot(vector, normal))
+  vectors.add_scaled(edit vector, normal, -2.0 * vectors.long_dot(vector, normal))
 }

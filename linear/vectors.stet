@@ -6,6 +6,9 @@ import math
 // lost in that entry's rounding. Working on it would only chase noise, until its squares underflow.
 pub const negligible_square = 1e-36
 
+// How many products `long_dot` adds up at a time.
+const block_size = 1024
+
 // Returns the largest absolute value, or 0 if there are no numbers.
 pub fn largest_magnitude(numbers: [F64]) -> F64 {
   claim result.is_nan() or every number in numbers { number.abs() <= result }
@@ -17,14 +20,32 @@ pub fn largest_magnitude(numbers: [F64]) -> F64 {
 }
 
 // Returns the Euclidean length. It's right even where the squares would overflow or underflow.
-pub fn length(vector: [F64]) -> F64 { root_mean_square(vector, 1.0) }
+pub fn length(vector: [F64]) -> F64 {
+  largest = largest_magnitude(vector)
+  if largest == 0.0 { return 0.0 }
+  largest * math.sum_of(vector, x => (x / largest) * (x / largest)).sqrt()
+}
 
 // Returns the root of the sum of the squares over `count`. It's right even where the length would
-// overflow.
+// overflow. The sum is exact, which is slower, but suits a column of any height.
 pub fn root_mean_square(vector: [F64], count: F64) -> F64 {
   largest = largest_magnitude(vector)
   if largest == 0.0 { return 0.0 }
-  largest * (math.sum_of(vector, x => (x / largest) * (x / largest)) / count).sqrt()
+  largest * (math.exact_sum(vector.map(x => (x / largest) * (x / largest))) / count).sqrt()
+}
+
+// Returns the dot product of two vectors that may be very long. Adding one number again and again
+// rounds the same way each time, so a single running total would drift.
+pub inline fn long_dot(a: [F64], b: [F64]) -> F64 {
+  require a.size == b.size
+
+  var total = 0.0
+  for start in 0..a.size by block_size {
+    end = min(start + block_size, a.size)
+    total += math.dot(a[start..end], b[start..end])
+  }
+
+  total
 }
 
 // Adds `factor` times `other` to `vector`.
