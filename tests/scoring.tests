@@ -138,3 +138,10 @@ test "a row that can't be scored is refused, and not passed as good" {
   tiny = pca.fit([[0.0], [1e-200]], ["x"], 0.9, :unit_variance)
   expect tiny.score([1e200]) fails :too_large
 }
+
+test "the typical distance includes a column that's too narrow to be a direction" {
+  rows: List<List<F64>> = [[-1e11, 0.5], [-1e11, -0.5], [1e11, 0.5], [1e11, -0.5]]
+  model = pca.fit(rows, ["milliseconds", "volts"], 0.9)
+  expect model.score(rows[0]).distance.is_near(0.5, 1e-4)
+  expect model.typical_distance.is_near(0.5, 1e-4)
+}
