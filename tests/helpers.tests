@@ -26,3 +26,10 @@ pub fn expect_near(actual: [F64], expected: [F64], tolerance: F64) {
   expect actual.size == expected.size
   for at, value in actual { expect value.is_near(expected[at], tolerance) }
 }
+
+// Returns a random table whose columns' sizes differ by up to fourteen orders of magnitude.
+pub fn uneven_table(seed: u32, height: Int, width: Int) -> List<List<F64>> {
+  var rng = random.new(seed)
+  units = List.filled_by(width, _ => F64(10.0).powi(rng.below(15)))
+  List.filled_by(height, _ => units.map(unit => unit * rng.normal()))
+}

@@ -1,6 +1,6 @@
 import pca
 import random
-import ./helpers { Height, Percent, Width, names_for, random_table }
+import ./helpers { Height, Percent, Width, dot, names_for, random_table, uneven_table }
 
 // The component is the x axis, and every training row is 1 away from it.
 fn strip_model() -> pca.Model {
@@ -144,4 +144,16 @@ test "the typical distance includes a column that's too narrow to be a direction
   model = pca.fit(rows, ["milliseconds", "volts"], 0.9)
   expect model.score(rows[0]).distance.is_near(0.5, 1e-4)
   expect model.typical_distance.is_near(0.5, 1e-4)
+}
+
+test "the typical distance is the training rows', however uneven the columns are" (
+  seed: u32,
+  height: Height,
+  width: Width,
+) {
+  rows = uneven_table(seed, height, width)
+  model = pca.fit(rows, names_for(width), each(0.9, 1.0))
+  distances = rows.map(row => model.score(row).distance)
+  typical = (dot(distances, distances) / F64(height)).sqrt()
+  expect model.typical_distance.is_near(typical, 1e-14 * model.components[0].variance.sqrt())
 }
