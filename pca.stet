@@ -82,8 +82,9 @@ pub fn fit(rows: [List<F64>], names: [Text], share: F64, scaling: Scaling = :cen
   claim if is_valid {
     if measure_columns(rows, names, scaling) returns measured {
       columns_fit
-        and succeeds == kept_variances(decompose_varying(rows, measured), rows.size, share)
-          .all(variance => spread.is_normal(variance))
+        and succeeds
+          == kept_variances(decompose_varying(rows, measured).singulars, rows.size, share)
+            .all(variance => spread.is_normal(variance))
     } else {
       fails and not columns_fit
     }
@@ -131,7 +132,7 @@ pub fn fit(rows: [List<F64>], names: [Text], share: F64, scaling: Scaling = :cen
   input.check_share(share)
 
   measured = measure_columns(rows, names, scaling)
-  singulars = decompose_varying(rows, measured)
+  svd.Decomposition { singulars, noise } = decompose_varying(rows, measured)
   values = singulars.map(singular => singular.value)
   all_shares = spread.shares_of(singulars)
   variances = kept_variances(singulars, rows.size, share)
@@ -148,7 +149,7 @@ pub fn fit(rows: [List<F64>], names: [Text], share: F64, scaling: Scaling = :cen
     columns: measured,
     components,
     all_shares,
-    typical_distance: vectors.length(values[kept..]) / F64(rows.size).sqrt(),
+    typical_distance: vectors.length(values[kept..]).hypot(noise) / F64(rows.size).sqrt(),
     noise_distance: svd.noise_ratio * vectors.length(values),
   }
 }
@@ -179,8 +180,8 @@ fn measure_columns(rows: [List<F64>], names: [Text], scaling: Scaling) -> List<C
 fn values_at(rows: [List<F64>], at: Int) -> List<F64> { rows.map(row => row[at]) }
 
 // Decomposes the centered and scaled table, without its constant columns.
-fn decompose_varying(rows: [List<F64>], measured: [Column]) -> List<svd.Singular> {
-  claim svd.is_descending(result)
+fn decompose_varying(rows: [List<F64>], measured: [Column]) -> svd.Decomposition {
+  claim svd.is_descending(result.singulars)
 
   varying = varying_positions(measured)
   svd.decompose(rows.map(row => varying.map(at => measured[at].standardize(row[at]))))

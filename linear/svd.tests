@@ -12,7 +12,7 @@ fn dot(a: [F64], b: [F64]) -> F64 {
 // Checks the definition: the directions are perpendicular unit vectors, and with the squares of
 // the values they add up to the matrix's transpose times the matrix.
 fn expect_decomposes(rows: [List<F64>]) {
-  singulars = decompose(copy rows)
+  singulars = decompose(copy rows).singulars
   expect singulars.map(singular => -singular.value).is_sorted()
   for i, a in singulars {
     for j, b in singulars {
@@ -35,15 +35,15 @@ fn random_matrix(edit rng: random.Rng, height: Int, width: Int) -> List<List<F64
 }
 
 test "a textbook matrix has the values 5 and 3" {
-  singulars = decompose([[3.0, 2.0, 2.0], [2.0, 3.0, -2.0]])
+  singulars = decompose([[3.0, 2.0, 2.0], [2.0, 3.0, -2.0]]).singulars
   expect singulars.size == 2
   expect singulars[0].value.is_near(5.0, 1e-14) and singulars[1].value.is_near(3.0, 1e-14)
 }
 
 test "a matrix with nothing in it has no directions" {
-  expect decompose([]).is_empty()
-  expect decompose([[], []]).is_empty()
-  expect decompose([[0.0, 0.0], [0.0, 0.0]]).is_empty()
+  expect decompose([]).singulars.is_empty()
+  expect decompose([[], []]).singulars.is_empty()
+  expect decompose([[0.0, 0.0], [0.0, 0.0]]).singulars.is_empty()
 }
 
 test "a matrix of any shape is decomposed" (seed: u32, height: Side, width: Side) {
@@ -68,14 +68,14 @@ test "a product has only its factors' rank" (seed: u32, height: Side, width: Sid
   left = random_matrix(edit rng, height, rank)
   right = random_matrix(edit rng, width, rank)
   rows = left.map(a => right.map(b => dot(a, b)))
-  expect decompose(rows).size == min(rank, min(height, width))
+  expect decompose(rows).singulars.size == min(rank, min(height, width))
   expect_decomposes(rows)
 }
 
 test "many copies of one column give one direction" {
   (height, width) = each((60, 40), (40, 60))
   rows = List.filled_by(height, i => List.filled(width, 0.1 * F64(i)))
-  expect decompose(rows).size == 1
+  expect decompose(rows).singulars.size == 1
   expect_decomposes(rows)
 }
 
@@ -97,7 +97,7 @@ test "a larger matrix gives back the values and directions that it was made from
     }
   }
 
-  singulars = decompose(rows)
+  singulars = decompose(rows).singulars
   expect singulars.size == 30
   for k, singular in singulars {
     expect singular.value.is_near(values[k], 1e-14)
@@ -107,13 +107,13 @@ test "a larger matrix gives back the values and directions that it was made from
 
 // Working from the transpose times the matrix, as a covariance does, would lose this value.
 test "a value a billion times smaller than the first is still accurate" {
-  singulars = decompose([[1.0, 1.0], [1e-9, 0.0], [0.0, 1e-9]])
+  singulars = decompose([[1.0, 1.0], [1e-9, 0.0], [0.0, 1e-9]]).singulars
   expect singulars[1].value.is_near(1e-9, 1e-15)
 }
 
 test "huge and tiny matrices are as accurate as any" {
   unit = each(1e-300, 1e300)
-  singulars = decompose([[3.0 * unit, 0.0], [4.0 * unit, 5.0 * unit]])
+  singulars = decompose([[3.0 * unit, 0.0], [4.0 * unit, 5.0 * unit]]).singulars
   expect (singulars[0].value / unit).is_near(F64(45.0).sqrt(), 1e-14)
   expect (singulars[1].value / unit).is_near(F64(5.0).sqrt(), 1e-14)
 }
