@@ -157,3 +157,10 @@ test "the typical distance is the training rows', however uneven the columns are
   typical = (dot(distances, distances) / F64(height)).sqrt()
   expect model.typical_distance.is_near(typical, 1e-14 * model.components[0].variance.sqrt())
 }
+
+// The rows are 1 from the component, and the one that's scored is 25 from it.
+test "a long table with a wide column doesn't hide a poor row" {
+  block: List<List<F64>> = [[-1e9, 1.0], [-1e9, -1.0], [1e9, 1.0], [1e9, -1.0]]
+  model = pca.fit(List.filled_by(100_000, at => copy block[at % 4]), ["dollars", "degrees"], 0.9)
+  expect model.score([0.0, 25.0]).is_poor()
+}
