@@ -164,3 +164,17 @@ test "a long table with a wide column doesn't hide a poor row" {
   model = pca.fit(List.filled_by(100_000, at => copy block[at % 4]), ["dollars", "degrees"], 0.9)
   expect model.score([0.0, 25.0]).is_poor()
 }
+
+test "listing every training row many times changes no limit" (
+  seed: u32,
+  height: Height,
+  width: Width,
+) {
+  (rows, names) = (uneven_table(seed, height, width), names_for(width))
+  repeated = List.filled_by(50 * height, at => copy rows[at % height])
+  (short, long) = (pca.fit(rows, names, 0.9), pca.fit(repeated, names, 0.9))
+  for row in rows {
+    limit = short.score(row).limit
+    expect long.score(row).limit.is_near(limit, 1e-3 * limit)
+  }
+}
