@@ -48,7 +48,7 @@ pub type Model {
   pub readonly components: List<Component>,  // Those that were kept, largest variance first.
   pub readonly all_shares: List<F64>,  // The share of every direction, whether kept or not.
   pub readonly typical_distance: F64,  // The root mean square of the training rows' distances.
-  noise_distance: F64,  // The most that the directions dropped as noise add to a training row's.
+  noise_distance: F64,  // What noise could add to the distance of a row of the usual length.
 }
   claim every at, column in @columns {
     every earlier in 0..at { @columns[earlier].name != column.name }
@@ -150,7 +150,7 @@ pub fn fit(rows: [List<F64>], names: [Text], share: F64, scaling: Scaling = :cen
     components,
     all_shares,
     typical_distance: vectors.length(values[kept..]).hypot(noise) / F64(rows.size).sqrt(),
-    noise_distance: svd.noise_ratio * vectors.length(values),
+    noise_distance: svd.noise_ratio * vectors.length(values) / F64(rows.size).sqrt(),
   }
 }
 

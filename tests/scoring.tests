@@ -114,7 +114,7 @@ test "a scaled column that varies only in its last digit raises the limit to sev
 }
 
 // Returns the limit for a row, when the training rows are at 3 and 4 on each side of a mean on the
-// x axis. Together they're the root of 50 from it, and they're rebuilt perfectly.
+// x axis. They're typically the root of 12.5 from it, and they're rebuilt perfectly.
 fn rounding_limit(mean: F64, from_mean: F64, scaling: pca.Scaling) -> F64 {
   rows = [-4.0, -3.0, 3.0, 4.0].map(x => List.filled_by(2, at => [mean + x, 1e30][at]))
   pca.fit(rows, ["x", "fixed"], 1.0, scaling).score([mean + from_mean, 1e30]).limit
@@ -124,7 +124,7 @@ test "rounding's allowance has a part for the table, the row's reach and its las
   scaling = each(pca.Scaling.all)
   (mean, from_mean) = each((0.0, 0.0), (0.0, -1000.0), (1e12, 0.0), (-1e6, 5.0))
   scale = if scaling is :unit_variance { F64(50.0 / 3.0).sqrt() } else { 1.0 }
-  reach = F64(50.0).sqrt() + from_mean.abs()
+  reach = F64(12.5).sqrt() + from_mean.abs()
   expected = (1e-10 * reach + 4.440892098500626e-16 * (mean + from_mean).abs()) / scale
   expect rounding_limit(mean, from_mean, scaling).is_near(expected, 1e-12 * expected)
 }
