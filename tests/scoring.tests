@@ -178,3 +178,26 @@ test "listing every training row many times changes no limit" (
     expect long.score(row).limit.is_near(limit, 1e-3 * limit)
   }
 }
+
+// `total` is 0.3 in every row, but for its last digit. The row that's scored has y = -x.
+test "a scaled column that varies only in its last digit doesn't hide a poor row" {
+  rows: List<List<F64>> = [
+    [-1.0, -1.0, 0.3],
+    [-1.0, -1.0, 0.1 + 0.2],
+    [1.0, 1.0, 0.3],
+    [1.0, 1.0, 0.1 + 0.2],
+  ]
+
+  model = pca.fit(rows, ["x", "y", "total"], 0.95, :unit_variance)
+  expect model.poor_rows(rows).is_empty()
+  expect model.score([2.0, -2.0, 0.3]).is_poor()
+}
+
+test "a timestamp's last digit doesn't excuse a reading of 500 degrees" {
+  rows = List.filled_by(100, at => {
+    List.filled_by(2, column => [1.8e18 + 1e6 * F64(at), 20.0 + F64(at % 2)][column])
+  })
+
+  model = pca.fit(rows, ["nanoseconds", "degrees"], 0.95)
+  expect model.poor_rows([[1.8e18 + 5e7, 21.0], [1.8e18 + 5e7, 500.0]]) == [1]
+}
