@@ -201,3 +201,42 @@ test "a timestamp's last digit doesn't excuse a reading of 500 degrees" {
   model = pca.fit(rows, ["nanoseconds", "degrees"], 0.95)
   expect model.poor_rows([[1.8e18 + 5e7, 21.0], [1.8e18 + 5e7, 500.0]]) == [1]
 }
+
+// Each row is listed once with each of the new column's two values, so that column is unrelated to
+// the rest. Its values are from 1 to 2^40 floats apart.
+test "a column that's rebuilt whole hides nothing in the others" (
+  seed: u32,
+  height: Height,
+  scaling: pca.Scaling,
+) {
+  var rng = random.new(seed)
+  step = F64(2.0).powi(rng.below(20))
+  low = step * F64(2.0).powi(52 - rng.below(41))
+  var rows = List<List<F64>>()
+  for _ in 0..height {
+    x = rng.normal()
+    rows.push([x, -x, low])
+    rows.push([x, -x, low + step])
+  }
+
+  model = pca.fit(rows, names_for(3), 1.0, scaling)
+  miss = 1e-6 * (model.components[0].variance.sqrt() * model.columns[0].scale)
+  expect model.poor_rows(rows).is_empty()
+  expect model.score([rows[0][0] + miss, rows[0][1] + miss, low]).is_poor()
+}
+
+// With a tolerance of 0, only the allowance for rounding keeps a row from being flagged.
+test "a rebuilt row is never flagged, however coarse its columns' last digits are" (
+  seed: u32,
+  height: Height,
+  width: Width,
+  scaling: pca.Scaling,
+) {
+  var rng = random.new(seed)
+  offsets = List.filled_by(width, _ => F64(10.0).powi(rng.below(30)))
+  rows =
+    uneven_table(seed, height, width).map(row => List.filled_by(width, at => row[at] + offsets[at]))
+  model = pca.fit(rows, names_for(width), each(0.5, 0.999, 1.0), scaling)
+  rebuilt = model.rebuild(model.components.map(kept => kept.variance.sqrt() * rng.normal()))
+  expect not model.score(rebuilt, 0.0).is_poor()
+}
