@@ -2,7 +2,7 @@
 
 ## Open questions about the spec
 - **What is a row that the model "describes poorly"?** We take it to be one that the model can't rebuild: it lies more than three times as far from its rebuilt self as the training rows typically do (the caller can change the three), or it has a new value in a column that was constant. A row that's extreme but follows the usual pattern is rebuilt well, and isn't flagged.
-- **Is a column that barely moves constant?** We say no: only one whose values are all equal. So with scaling on, a column that holds just 0.3 and 0.1 + 0.2 counts as much as any other. Its last digit is then worth standard deviations, so it also raises every score's allowance for rounding to several of them, which can hide a poor row.
+- **Is a column that barely moves constant?** We say no: only one whose values are all equal. So with scaling on, a column that holds just 0.3 and 0.1 + 0.2 counts as much as any other.
 - **Does "scoring" mean a row's coordinates, as in some textbooks?** The spec lists it beside projecting, so we take it to mean measuring how well the model describes the row.
 
 ## Rules that must always hold
@@ -22,6 +22,6 @@
 - Weights whose sizes differ by 1e-9 or less are tied.
 - If two components have the same variance, any perpendicular pair in their plane is as right as another. Which pair comes back, and so rule 4, then depends on the rows' order.
 - A table is refused as `spread_out_of_range` exactly when a varying column's standard deviation, or a kept component's variance, doesn't fit a 64-bit float with all its digits: from about 2.2e-308 to 1.8e308. With scaling, only the columns can cause that. Without it, a kept component's standard deviation also has to be from about 1.5e-154 to 1.3e154.
-- A score's limit is never below what rounding could explain: 1e-10 of a centered training row's typical length (the root mean square), plus 1e-10 of the centered row's, plus 4.4e-16 of the row's own, for its last digits. These are in the score's units, and leave out constant columns.
+- A score's limit is never below what rounding could explain: 1e-10 of a centered training row's typical length (the root mean square), plus 1e-10 of the centered row's, plus what changing each value by 4.4e-16 of itself could add in the direction that the row is off, for its last digits. These are in the score's units, and leave out constant columns.
 - A row is `too_large` to score if its length overflows once it's centered and scaled, even if its distance would fit.
 - A score's `changed_constants` are in the table's order.

@@ -377,7 +377,10 @@ pub fn Model.score(self, row: [F64], tolerance: Tolerance = default_tolerance) -
   }
 
   claim if succeeds {
-    result.limit == max(tolerance * @typical_distance, @rounding_distance(row, @standardize(row)))
+    result.limit == max(
+      tolerance * @typical_distance,
+      @rounding_distance(row, @standardize(row), @lost_from(@standardize(row))),
+    )
   }
 
   // The distance is what projecting the row and rebuilding it loses, before it's scaled back.
@@ -387,8 +390,9 @@ pub fn Model.score(self, row: [F64], tolerance: Tolerance = default_tolerance) -
 
   input.check_row(row, @columns.size)
   point = @standardize(row)
-  distance = vectors.length(refuse_overflow(@lost_from(point)))
-  limit = max(tolerance * @typical_distance, @rounding_distance(row, point))
+  lost = refuse_overflow(@lost_from(point))
+  distance = vectors.length(lost)
+  limit = max(tolerance * @typical_distance, @rounding_distance(row, point, lost))
   if not distance.is_finite() or not limit.is_finite() { fail :too_large }
   Score { distance, limit, changed_constants: @changed_constants(row) }
 }
@@ -433,9 +437,20 @@ pub fn Model.poor_rows(
 
 // The distance that rounding alone could explain, in the model or in the row's own last digits. If
 // the training rows were rebuilt perfectly, this is all that keeps a good row from being flagged.
-fn Model.rounding_distance(self, row: [F64], point: [F64]) -> F64 {
-  last_digits = varying_positions(@columns).map(at => F64.epsilon() * row[at] / @columns[at].scale)
-  @noise_distance + svd.noise_ratio * vectors.length(point) + 2.0 * vectors.length(last_digits)
+fn Model.rounding_distance(self, row: [F64], point: [F64], lost: [F64]) -> F64 {
+  // A column's last digit only counts as far as it could move the row the way that it's off.
+  direction = @direction_of(lost)
+  last_digits = varying_positions(@columns)
+    .sum(at => (direction[at] * (F64.epsilon() * row[at] / @columns[at].scale)).abs())
+  @noise_distance + svd.noise_ratio * vectors.length(point) + 2.0 * last_digits
+}
+
+// Scales what rebuilding lost to a length of 1. Rounding leaves a trace of the components in it,
+// which that magnifies, so they're taken out again.
+fn Model.direction_of(self, lost: [F64]) -> List<F64> {
+  distance = vectors.length(lost)
+  if distance == 0.0 { return copy lost }
+  @lost_from(lost.map(difference => difference / distance))
 }
 
 fn Model.changed_constants(self, row: [F64]) -> List<Text> {

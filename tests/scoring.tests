@@ -107,26 +107,30 @@ test "a large row's last digit is excused, but not ten times that" {
   expect model.poor_rows([[1e12, 1e12 + 0.00012], [1e12, 1e12 + 0.0012]]) == [1]
 }
 
-test "a scaled column that varies only in its last digit raises the limit to several deviations" {
+test "a scaled column that varies only in its last digit leaves the limit small" {
   rows: List<List<F64>> = [[1.0, 0.3], [2.0, 0.1 + 0.2], [3.0, 0.3], [4.0, 0.1 + 0.2]]
   model = pca.fit(rows, ["x", "barely"], 1.0, :unit_variance)
-  expect model.score(rows[0]).limit.is_near(4.16, 0.01) and model.poor_rows(rows).is_empty()
+  expect model.score(rows[0]).limit < 1e-9 and model.poor_rows(rows).is_empty()
 }
 
-// Returns the limit for a row, when the training rows are at 3 and 4 on each side of a mean on the
-// x axis. They're typically the root of 12.5 from it, and they're rebuilt perfectly.
-fn rounding_limit(mean: F64, from_mean: F64, scaling: pca.Scaling) -> F64 {
-  rows = [-4.0, -3.0, 3.0, 4.0].map(x => List.filled_by(2, at => [mean + x, 1e30][at]))
-  pca.fit(rows, ["x", "fixed"], 1.0, scaling).score([mean + from_mean, 1e30]).limit
+// In training, x and y are equal, at 3 and 4 on each side of their mean. Those rows are typically 5
+// from it, and they're rebuilt perfectly. The row that's scored has its y 1 above its x.
+fn rounding_limit(mean: F64, x: F64, scaling: pca.Scaling) -> F64 {
+  rows = [-4.0, -3.0, 3.0, 4.0].map(
+    step => List.filled_by(3, at => [mean + step, mean + step, 1e30][at])
+  )
+  pca.fit(rows, ["x", "y", "fixed"], 1.0, scaling).score([x, x + 1.0, 1e30]).limit
 }
 
 test "rounding's allowance has a part for the table, the row's reach and its last digits" {
   scaling = each(pca.Scaling.all)
   (mean, from_mean) = each((0.0, 0.0), (0.0, -1000.0), (1e12, 0.0), (-1e6, 5.0))
   scale = if scaling is :unit_variance { F64(50.0 / 3.0).sqrt() } else { 1.0 }
-  reach = F64(12.5).sqrt() + from_mean.abs()
-  expected = (1e-10 * reach + 4.440892098500626e-16 * (mean + from_mean).abs()) / scale
-  expect rounding_limit(mean, from_mean, scaling).is_near(expected, 1e-12 * expected)
+  x = mean + from_mean
+  reach = 5.0 + from_mean.hypot(from_mean + 1.0)
+  across_the_line = (x.abs() + (x + 1.0).abs()) / F64(2.0).sqrt()
+  expected = (1e-10 * reach + 4.440892098500626e-16 * across_the_line) / scale
+  expect rounding_limit(mean, x, scaling).is_near(expected, 1e-12 * expected)
 }
 
 test "a row that can't be scored is refused, and not passed as good" {
