@@ -244,3 +244,14 @@ test "a rebuilt row is never flagged, however coarse its columns' last digits ar
   rebuilt = model.rebuild(model.components.map(kept => kept.variance.sqrt() * rng.normal()))
   expect not model.score(rebuilt, 0.0).is_poor()
 }
+
+test "the largest tolerance flags only changed constants" {
+  rows: List<List<F64>> = [[-9.0, 2.0, 5.0], [-9.0, -2.0, 5.0], [9.0, 2.0, 5.0], [9.0, -2.0, 5.0]]
+  model = pca.fit(rows, ["x", "y", "fixed"], 0.9)
+  expect model.poor_rows([[0.0, 1e300, 5.0], [0.0, 0.0, 6.0]], F64.max_value()) == [1]
+}
+
+test "a row whose length overflows is scored if its distance fits" {
+  score = strip_model().score([1.7e308, 1.7e308, 5.0])
+  expect score.distance.is_near(1.7e308, 1e294) and score.is_poor()
+}
