@@ -347,6 +347,13 @@ pub fn Model.score(self, row: [F64], tolerance: Tolerance = default_tolerance) -
   claim if succeeds { result.distance.is_finite() and result.limit.is_finite() }
   claim if input.is_row(row, @columns.size) { succeeds or fails :too_large } else { fails }
 
+  // A good row is refused only if its own distance overflows, whatever the tolerance is.
+  claim if input.is_row(row, @columns.size) {
+    succeeds
+      == (input.is_row(@lost_from(@standardize(row)), @columns.size)
+        and vectors.length(@lost_from(@standardize(row))).is_finite())
+  }
+
   // A change in a column that was set aside never goes unnoticed.
   claim if succeeds {
     every at, column in @columns {
