@@ -23,5 +23,5 @@
 - If two components have the same variance, any perpendicular pair in their plane is as right as another. Which pair comes back, and so rule 4, then depends on the rows' order.
 - A table is refused as `spread_out_of_range` exactly when a varying column's standard deviation, or a kept component's variance, doesn't fit a 64-bit float with all its digits: from about 2.2e-308 to 1.8e308. With scaling, only the columns can cause that. Without it, a kept component's standard deviation also has to be from about 1.5e-154 to 1.3e154.
 - A score's limit is never below what rounding could explain: 1e-10 of a centered training row's typical length (the root mean square), plus 1e-10 of the centered row's, plus what changing each value by 4.4e-16 of itself could add in the direction that the row is off, for its last digits. These are in the score's units, and leave out constant columns.
-- A row is `too_large` to score if its length overflows once it's centered and scaled, even if its distance would fit.
+- A row is `too_large` to score if its distance overflows, or a centered and scaled value or a coordinate does on the way there. A limit stops at the largest float.
 - A score's `changed_constants` are in the table's order.

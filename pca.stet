@@ -385,7 +385,7 @@ pub fn Model.score(self, row: [F64], tolerance: Tolerance = default_tolerance) -
 
   claim if succeeds {
     result.limit == max(
-      tolerance * @typical_distance,
+      min(tolerance * @typical_distance, F64.max_value()),
       @rounding_distance(row, @standardize(row), @lost_from(@standardize(row))),
     )
   }
@@ -399,8 +399,15 @@ pub fn Model.score(self, row: [F64], tolerance: Tolerance = default_tolerance) -
   point = @standardize(row)
   lost = refuse_overflow(@lost_from(point))
   distance = vectors.length(lost)
-  limit = max(tolerance * @typical_distance, @rounding_distance(row, point, lost))
-  if not distance.is_finite() or not limit.is_finite() { fail :too_large }
+  if not distance.is_finite() { fail :too_large }
+
+  // No distance is over the largest float, so stopping there changes no verdict.
+  tolerated = min(tolerance * @typical_distance, F64.max_value())
+  limit = max(tolerated, @rounding_distance(row, point, lost))
+  if not limit.is_finite() {
+    panic("the typical distance and rounding's allowance are finite")
+  }
+
   Score { distance, limit, changed_constants: @changed_constants(row) }
 }
 
@@ -449,7 +456,9 @@ fn Model.rounding_distance(self, row: [F64], point: [F64], lost: [F64]) -> F64 {
   direction = @direction_of(lost)
   last_digits = varying_positions(@columns)
     .sum(at => (direction[at] * (F64.epsilon() * row[at] / @columns[at].scale)).abs())
-  @noise_distance + svd.noise_ratio * vectors.length(point) + 2.0 * last_digits
+
+  // The point is shrunk first, since its own length may overflow.
+  @noise_distance + vectors.length(point.map(value => svd.noise_ratio * value)) + 2.0 * last_digits
 }
 
 // Scales what rebuilding lost to a length of 1. Rounding leaves a trace of the components in it,

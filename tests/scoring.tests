@@ -137,7 +137,9 @@ test "a row that can't be scored is refused, and not passed as good" {
   model = strip_model()
   expect model.score([1.0]) fails :wrong_size(3, 1)
   expect model.poor_rows([[0.0, 0.0, 5.0], [0.0, F64.nan(), 5.0]]) fails :bad_row(1, :not_finite(1))
-  expect model.score([1.7e308, 1.7e308, 5.0]) fails :too_large
+
+  line = pca.fit([[0.0, 0.0], [1.0, 1.0]], ["x", "y"], 0.9)
+  expect line.score([1.7e308, -1.7e308]) fails :too_large
 
   tiny = pca.fit([[0.0], [1e-200]], ["x"], 0.9, :unit_variance)
   expect tiny.score([1e200]) fails :too_large
