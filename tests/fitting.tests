@@ -1,3 +1,4 @@
+import math
 import pca
 import random
 import ./helpers { Height, Percent, Width, dot, expect_near, names_for, random_table }
@@ -199,4 +200,23 @@ test "bad input is refused" {
 
 test "a variance that floats can't hold is refused" {
   expect pca.fit([[0.0], [each(1e200, 1e-200)]], ["a"], 0.9) fails :spread_out_of_range
+}
+
+// The two variances differ by 2e-8 of themselves, so the directions are (1, 1) and (1, -1).
+test "the rows' order changes no sign where two columns are all but unrelated" {
+  var rows = List.filled_by(24, at => {
+    angle = math.tau * F64(at) / 24.0
+    List.filled_by(2, column => [angle.cos(), angle.sin() + 1e-8 * angle.cos()][column])
+  })
+
+  expected = pca.fit(rows, ["x", "y"], 1.0, :unit_variance).components[1].weights
+  var rng = random.new(1)
+  for _ in 0..20 {
+    rng.shuffle(edit rows)
+    expect_near(
+      pca.fit(rows, ["x", "y"], 1.0, :unit_variance).components[1].weights,
+      expected,
+      1e-6,
+    )
+  }
 }
