@@ -220,3 +220,22 @@ test "the rows' order changes no sign where two columns are all but unrelated" {
     )
   }
 }
+
+// Few different values make ties of every kind, and zeros of both signs.
+test "the rows' order changes nothing at all" (
+  seed: u32,
+  height: Height,
+  width: Width,
+  scaling: pca.Scaling,
+) {
+  var rng = random.new(seed)
+  pool = rng.sample([-1.0, -0.0, 0.0, 1.0, 0.1, 0.7, 1e9], rng.between(2, 5))
+  var rows = List.filled_by(height, _ => List.filled_by(width, _ => pool[rng.below(pool.size)]))
+  model = pca.fit(rows, names_for(width), 0.8, scaling)
+  rng.shuffle(edit rows)
+  other = pca.fit(rows, names_for(width), 0.8, scaling)
+  expect other.components == model.components and other.all_shares == model.all_shares
+  for row in rows {
+    expect other.project(row) == model.project(row) and other.score(row) == model.score(row)
+  }
+}
