@@ -9,7 +9,7 @@
 1. The components are the perpendicular directions in which my table spreads most, widest first.
 2. I get the share of variation that I asked for, and no more components than that takes.
 3. A constant column is listed by name, and changes nothing about the components.
-4. The same table gives the same signs, whatever order its rows are in.
+4. The same table gives the same model, signs included, whatever order its rows are in.
 5. A new row is measured against the training data's centering and scaling, and never changes the model.
 6. A row that the model can't rebuild is flagged, and rounding alone never gets one flagged.
 7. Bad input is refused with a reason. I never get a NaN or an infinity in place of an answer.
@@ -20,7 +20,7 @@
 - A direction with under 1e-10 of the first one's standard deviation is rounding noise. It's never kept, even for a share of 1, and isn't in `all_shares`.
 - A table whose columns are all constant gives a model with no components.
 - Weights whose sizes differ by 1e-9 or less are tied.
-- If two components have the same variance, any perpendicular pair in their plane is as right as another. Which pair comes back, and so rule 4, then depends on the rows' order.
+- If two components have the same variance, any perpendicular pair in their plane is as right as another. Rounding picks the pair, so the smallest change to a value can give another.
 - A table is refused as `spread_out_of_range` exactly when a varying column's standard deviation, or a kept component's variance, doesn't fit a 64-bit float with all its digits: from about 2.2e-308 to 1.8e308. With scaling, only the columns can cause that. Without it, a kept component's standard deviation also has to be from about 1.5e-154 to 1.3e154.
 - A score's limit is never below what rounding could explain: 1e-10 of a centered training row's typical length (the root mean square), plus 1e-10 of the centered row's, plus what changing each value by 4.4e-16 of itself could add in the direction that the row is off, for its last digits. These are in the score's units, and leave out constant columns.
 - A row is `too_large` to score if its distance overflows, or a centered and scaled value or a coordinate does on the way there. A limit stops at the largest float.

@@ -10,9 +10,9 @@ pub type Scaling = center_only | unit_variance
 
 // What was learned of one training column.
 //
-// The mean is kept in two parts, the first value and the mean's offset from it. One float would
-// round away much of the spread of values that are large and close together. Differences are
-// worked out in halves, since that between two finite values may overflow, but half of it can't.
+// The mean is kept in two parts, an origin and the mean's offset from it. One float would round
+// away much of the spread of values that are large and close together. Differences are worked out
+// in halves, since that between two finite values may overflow, but half of it can't.
 pub type Column {
   pub readonly name: Text,
   pub readonly is_constant: Bool,
@@ -21,7 +21,8 @@ pub type Column {
   half_offset: F64,
 }
 
-// Measures a column of finite values. Returns none if they vary, and their spread doesn't fit.
+// Measures a column of finite values. Returns none if they vary, and their spread doesn't fit. The
+// sums are exact, so the values' order makes no difference.
 internal fn measure(name: Str, values: [F64], scaling: Scaling) -> Column? {
   require values.size >= 2
   claim (result is not none) == fits(values, scaling)
@@ -31,13 +32,13 @@ internal fn measure(name: Str, values: [F64], scaling: Scaling) -> Column? {
 
   claim if result is some(column) and column.is_constant { column.mean() == values[0] }
 
-  origin = values[0]
-  if values.all(value => value == origin) {
-    return Column { name, is_constant: true, scale: 1.0, origin, half_offset: 0.0 }
+  if values.all(value => value == values[0]) {
+    return Column { name, is_constant: true, scale: 1.0, origin: values[0], half_offset: 0.0 }
   }
 
-  half_offset = half_offset_of(values)
-  deviation = deviation_of(values, half_offset)
+  origin = origin_of(values)
+  half_offset = half_offset_of(values, origin)
+  deviation = deviation_of(values, origin, half_offset)
   if not spread.is_in_range(deviation) { return none }
 
   // The first component's variance is at least any column's, so it would overflow too. Refusing
@@ -56,19 +57,28 @@ internal fn measure(name: Str, values: [F64], scaling: Scaling) -> Column? {
 // units, its variance mustn't overflow either.
 internal spec fn fits(values: [F64], scaling: Scaling) -> Bool {
   if values.size < 2 or values.all(value => value == values[0]) { return true }
-  deviation = deviation_of(values, half_offset_of(values))
+  origin = origin_of(values)
+  deviation = deviation_of(values, origin, half_offset_of(values, origin))
   spread.is_normal(deviation) and (scaling is :unit_variance or (deviation * deviation).is_finite())
 }
 
-// Returns half of the mean's offset from the first value.
-fn half_offset_of(values: [F64]) -> F64 {
-  (origin, count) = (values[0], F64(values.size))
+// Returns the number in the values' range that's nearest to 0. Measuring from there makes no value
+// larger, and so loses none of its digits.
+fn origin_of(values: [F64]) -> F64 {
+  var low = values[0], high = values[0]
+  for value in values { (low, high) = (min(low, value), max(high, value)) }
+  F64(0.0).clamp(low, high)
+}
+
+// Returns half of the mean's offset from the origin.
+fn half_offset_of(values: [F64], origin: F64) -> F64 {
+  count = F64(values.size)
   math.exact_sum(values.map(value => half_difference(value, origin) / count))
 }
 
 // Returns the sample standard deviation.
-fn deviation_of(values: [F64], half_offset: F64) -> F64 {
-  halves = values.map(value => half_difference(value, values[0]) - half_offset)
+fn deviation_of(values: [F64], origin: F64, half_offset: F64) -> F64 {
+  halves = values.map(value => half_difference(value, origin) - half_offset)
   2.0 * vectors.root_mean_square(halves, F64(values.size - 1))
 }
 

@@ -183,8 +183,12 @@ fn values_at(rows: [List<F64>], at: Int) -> List<F64> { rows.map(row => row[at])
 fn decompose_varying(rows: [List<F64>], measured: [Column]) -> svd.Decomposition {
   claim svd.is_descending(result.singulars)
 
+  // Where variances tie or nearly do, rounding picks the directions and their signs. Sorting keeps
+  // the rows' order out of that. Adding 0 turns -0 into 0, since a sort can't tell them apart.
   varying = varying_positions(measured)
-  svd.decompose(rows.map(row => varying.map(at => measured[at].standardize(row[at]))))
+  var points = rows.map(row => varying.map(at => measured[at].standardize(row[at]) + 0.0))
+  points.sort()
+  svd.decompose(points)
 }
 
 // Returns the variances of the fewest leading directions that reach `share`.

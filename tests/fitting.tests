@@ -222,12 +222,7 @@ test "the rows' order changes no sign where two columns are all but unrelated" {
 }
 
 // Few different values make ties of every kind, and zeros of both signs.
-test "the rows' order changes nothing at all" (
-  seed: u32,
-  height: Height,
-  width: Width,
-  scaling: pca.Scaling,
-) {
+fn expect_order_is_ignored(seed: u32, height: Int, width: Int, scaling: pca.Scaling) {
   var rng = random.new(seed)
   pool = rng.sample([-1.0, -0.0, 0.0, 1.0, 0.1, 0.7, 1e9], rng.between(2, 5))
   var rows = List.filled_by(height, _ => List.filled_by(width, _ => pool[rng.below(pool.size)]))
@@ -238,4 +233,17 @@ test "the rows' order changes nothing at all" (
   for row in rows {
     expect other.project(row) == model.project(row) and other.score(row) == model.score(row)
   }
+}
+
+test "the rows' order changes nothing at all" (
+  seed: u32,
+  height: Height,
+  width: Width,
+  scaling: pca.Scaling,
+) {
+  expect_order_is_ignored(seed, height, width, scaling)
+}
+
+test "nor does the order of rows that differ only in a zero's sign" {
+  expect_order_is_ignored(3918622219, 14, 3, :center_only)
 }
