@@ -247,3 +247,21 @@ test "the rows' order changes nothing at all" (
 test "nor does the order of rows that differ only in a zero's sign" {
   expect_order_is_ignored(3918622219, 14, 3, :center_only)
 }
+
+test "the kept share isn't over 1 when what's dropped is tiny" {
+  rows: List<List<F64>> = [
+    [6.0, 0.0, 0.0],
+    [-6.0, 0.0, 0.0],
+    [0.0, 1.0, 0.0],
+    [0.0, -1.0, 0.0],
+    [0.0, 0.0, 1e-8],
+    [0.0, 0.0, -1e-8],
+  ]
+
+  expect pca.fit(rows, ["a", "b", "c"], 0.9999).kept_share() == 1.0
+}
+
+test "a column that has a component to itself doesn't weigh over 1" {
+  model = pca.fit([[0.0, 0.0, 0.0], [1e-9, 5.0, 1e-9]], ["a", "b", "c"], 0.9)
+  expect model.strongest_columns(0, 1)[0].weight == 1.0
+}
