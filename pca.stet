@@ -62,6 +62,9 @@ pub type Model {
   }
 
   claim every component in @components { weights.is_oriented(component.weights) }
+  claim every component in @components {
+    every weight in component.weights { -1.0 <= weight <= 1.0 }
+  }
 
 // Finds the fewest components that preserve `share` of the table's variance, such as 0.95. Each
 // row has a value for each name.
@@ -227,6 +230,8 @@ fn weights_by_column(direction: [F64], measured: [Column]) -> List<F64> {
 
 // The share of the training table's variance that the kept components explain.
 pub fn Model.kept_share(self) -> F64 {
+  claim not (result > 1.0)
+
   if @components.size == @all_shares.size { return 1.0 }
   @components.sum(component => component.share)
 }
