@@ -219,12 +219,15 @@ fn varying_positions(measured: [Column]) -> List<Int> {
 // Puts the constant columns back into a direction among the varying ones, and fixes its sign.
 fn weights_by_column(direction: [F64], measured: [Column]) -> List<F64> {
   claim weights.is_oriented(result) and result.size == measured.size
+  claim every weight in result { -1.0 <= weight <= 1.0 }
   claim every at, column in measured {
     if column.is_constant { result[at] == 0.0 }
   }
 
+  // Rounding can take a unit vector's weight just over 1.
   var by_column = List.filled(measured.size, 0.0)
-  for index, at in varying_positions(measured) { by_column[at] = direction[index] }
+  for index, at in varying_positions(measured) { by_column[at] = direction[index].clamp(-1.0, 1.0) }
+  prove every weight in by_column { not (weight.abs() > 1.0) }
   weights.oriented(by_column)
 }
 
@@ -233,7 +236,9 @@ pub fn Model.kept_share(self) -> F64 {
   claim not (result > 1.0)
 
   if @components.size == @all_shares.size { return 1.0 }
-  @components.sum(component => component.share)
+
+  // Rounding can take the sum just over 1.
+  min(@components.sum(component => component.share), 1.0)
 }
 
 // The names of the columns that were set aside because they never varied, in the table's order.

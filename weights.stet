@@ -87,6 +87,7 @@ pub fn rank(weights: [F64], count: Size) -> List<Int> {
 pub fn oriented(weights: [F64]) -> List<F64> {
   claim is_oriented(result)
   claim result.size == weights.size
+  claim every at, weight in weights { result[at].abs() == weight.abs() }
   claim result == weights or every at, weight in weights { result[at] == -weight }
 
   if weights[strongest(weights)] >= 0.0 { return copy weights }
