@@ -32,6 +32,10 @@ test "values are centered even if no float lies at their mean" {
   expect column.standardize(1e16) == -1.0 and column.standardize(1e16 + 2.0) == 1.0
 }
 
+test "far values on both sides cost the mean none of the others' digits" {
+  expect measured([-1e17, 1e17, 1.0, 2.0, 3.0, 6.0], :center_only).mean().is_near(2.0, 1e-15)
+}
+
 test "huge and tiny columns are scaled like any other" {
   unit = each(1e-300, 1e300)
   column = measured([unit, 2.0 * unit, 3.0 * unit], :unit_variance)
