@@ -486,6 +486,10 @@ fn Model.direction_of(self, lost: [F64]) -> List<F64> {
 fn Model.changed_constants(self, row: [F64]) -> List<Text> {
   require row.size == @columns.size
 
+  claim result
+    == range_list(0, @columns.size)
+      .filter(at => @columns[at].is_constant and row[at] != @columns[at].mean())
+      .map(at => @columns[at].name)
   claim result.is_empty() == every at, column in @columns {
     if column.is_constant { row[at] == column.mean() }
   }
