@@ -168,3 +168,23 @@ test "any row of awkward numbers gets finite answers, or is too large" (
     expect score.distance >= 0.999 * lost - score.limit
   }
 }
+
+test "an awkward model and any tolerance give a finite limit, or the row is too large" (
+  seed: u32,
+  height: Height,
+  width: Width,
+) {
+  var rng = random.new(seed)
+  pool = rng.sample(awkward, rng.between(2, 4))
+  rows = List.filled_by(height, _ => List.filled_by(width, _ => pool[rng.below(pool.size)]))
+  model = pca.fit(rows, names_for(width), 0.7, :unit_variance) catch :spread_out_of_range { return }
+  row = List.filled_by(width, _ => awkward[rng.below(awkward.size)])
+  score = model.score(row, each(0.0, 3.0, F64.max_value())) catch problem {
+    expect problem == :too_large
+    expect model.columns.any(column => { row.any(value => (value / column.scale).abs() > 1e307) })
+
+    return
+  }
+
+  expect score.limit.is_finite() and score.limit >= 0.0
+}
