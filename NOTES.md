@@ -3,14 +3,13 @@
 ## Open questions about the spec
 - **What is a row that the model "describes poorly"?** We take it to be one that the model can't rebuild: it lies more than three times as far from its rebuilt self as the training rows typically do (the caller can change the three), or it has a new value in a column that was constant. Being extreme doesn't itself flag a row. But the directions are estimates, so a row far enough along one is flagged, such as 100 standard deviations out after 100 noisy training rows.
 - **Should a wide table's limit come from rows that the model hasn't seen?** We take it from the training rows, and a model with few rows for its columns has learned their noise. Trained on 50 noisy rows of 1,000 columns for a share of 0.95, it flagged all of 200 new rows from the same source. With 1,000 rows of 50 it flagged none. A cross-validated limit should mend that, at the cost of several fits.
-- **Is a column that barely moves constant?** We say no: only one whose values are all equal. So with scaling on, a column that holds just 0.3 and 0.1 + 0.2 counts as much as any other, and can take a component and part of the share. Its last digit is worth many standard deviations, and if the dropped directions mix it with a real column, that can still hide a poor value in that column, against rule 6. Setting such a column aside would mend both, but needs a threshold for "constant".
 - **Should a share of 1 keep a real column that's under 1e-10 of the widest?** We take it for noise, since computed data has errors of that size. So without scaling, a column that varies by 1 beside one that varies by 1e12 is rebuilt as its mean, and has to be 100 off to be flagged. The threshold could be nearer 1e-14, or the caller's choice. Scaling avoids it.
 - **Does "scoring" mean a row's coordinates, as in some textbooks?** The spec lists it beside projecting, so we take it to mean measuring how well the model describes the row.
 
 ## Rules that must always hold
 1. The components are the perpendicular directions in which my table spreads most, widest first.
 2. I get the share of variation that I asked for, and no more components than that takes.
-3. A constant column is listed by name, and changes nothing about the components.
+3. A constant column is listed by name, and changes nothing about the components. A training row never counts as changing one.
 4. The same table gives the same model, signs included, whatever order its rows are in.
 5. A new row is measured against the training data's centering and scaling, and never changes the model.
 6. A row that the model can't rebuild is flagged, and rounding alone never gets one flagged.
@@ -20,6 +19,7 @@
 - Variances and standard deviations are the sample ones, which divide by one less than the number of rows.
 - Components that fall short of the requested share by 1e-12 or less count as reaching it, so that rounding doesn't add one. A share of 1 gets no such slack.
 - A direction with under 1e-10 of the first one's standard deviation is rounding noise. It's never kept, even for a share of 1, and isn't in `all_shares`. It does count in `typical_distance`.
+- Two values are the same but for rounding when they differ by at most 1e-14 of the larger in size. That's compared exactly, so 1e15 and 1e15 - 10 are the same.
 - A table whose columns are all constant gives a model with no components.
 - Weights whose sizes differ by 1e-9 or less are tied.
 - If two components have the same variance, any perpendicular pair in their plane is as right as another. Rounding picks the pair, so the smallest change to a value can give another.

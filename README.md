@@ -37,7 +37,7 @@ demo/main.stet is a longer example, which spots a weather station's broken therm
 | `model.components` | Each kept component's `variance`, `share` and `weights`, largest variance first. There's a weight for each column, and the largest in size is positive. In a tie, that's the first of them. |
 | `model.kept_share()`, `model.all_shares` | The share that was kept, and the share of every direction, for a scree plot. |
 | `model.columns` | Each column's `name`, `mean()`, `scale` and `is_constant`. |
-| `model.constant_columns()` | The names of the columns that never varied, and were set aside. |
+| `model.constant_columns()` | The names of the constant columns, which were set aside. |
 | `model.strongest_columns(index, count)` | The `count` columns that weigh most in `components[index]`, with their weights. |
 | `model.project(row)` | The row's coordinate along each component. |
 | `model.rebuild(coordinates)` | A whole row in the table's own units. |
@@ -46,7 +46,11 @@ demo/main.stet is a longer example, which spots a weather station's broken therm
 
 A row always has a value for every column, constant ones included, and is centered and scaled as the training rows were.
 
-A row is poor if it has a new value in a constant column, or if its distance is more than `tolerance` (3 by default) times `model.typical_distance`, the root mean square of the training rows' distances. A model fits its own rows better than new ones, so if you trained on few rows for your number of columns, it may flag nearly every new row. Then choose the tolerance by scoring good rows that you left out of training.
+A column is constant if its lowest and highest values are the same but for rounding, which means that they differ by at most 1e-14 of the larger in size. Its constant is its mean, which `rebuild` gives back. A new row changes it unless its value and that constant are the same but for rounding. This has two limits:
+- Only 0 is the same as 0, so a column that's 0 but for rounding, such as 0 and 1e-17, still varies. Round it first.
+- Real values that agree this closely, such as 1e15 and 1e15 + 8, are set aside. Subtract their common part first.
+
+A row is poor if it changes a constant column, or if its distance is more than `tolerance` (3 by default) times `model.typical_distance`, the root mean square of the training rows' distances. A model fits its own rows better than new ones, so if you trained on few rows for your number of columns, it may flag nearly every new row. Then choose the tolerance by scoring good rows that you left out of training.
 
 `fit` and `poor_rows` fail with a `TableProblem`, and the calls on one row with a `RowProblem`. Both print as a message, such as `row 4: expected 3 values, but found 2`. A table needs a column, two rows, distinct names and finite values, so fill in missing ones first. A component index that's out of range, or a tolerance that's negative or not finite, is the caller's bug, and panics.
 
@@ -63,7 +67,7 @@ These are proved, for calls that return. Each says where its proof stops.
 **Fitting**
 - `fit` refuses a bad table or share, with a reason that's true of it.
 - It refuses a good one only as `spread_out_of_range`, and exactly when a column's standard deviation or a kept component's variance, as it works them out, is outside the range in NOTES.md. Without scaling, a column whose variance overflows counts too. Working those out is only tested, and so is the fact that a table of ordinary numbers is always accepted.
-- A column is set aside and listed exactly when all its values are equal. It then has a weight of 0 in every component, `rebuild` gives its value back exactly, and a new row's value there doesn't affect `project`.
+- A column is set aside and listed exactly when its lowest and highest values are the same but for rounding. It then has a weight of 0 in every component, `rebuild` gives its constant back exactly, and a new row's value there doesn't affect `project`. If its values are all equal, the constant is that value. That it's otherwise their mean is only tested.
 - No component's `variance` is larger than the one before it, and the same goes for `all_shares`. That each is the true variance along its weights is only tested.
 - Given the directions' shares, the model keeps the fewest leading ones that reach the requested share to within 1e-12, or all of them for a share of 1. Working out those shares is only tested.
 - In each component, the first weight that's within 1e-9 of the largest in size isn't negative. That it isn't 0 either is only tested.
@@ -73,11 +77,11 @@ These are proved, for calls that return. Each says where its proof stops.
 - `strongest_columns` gives `count` different columns that varied, or all of them if there are fewer, each with its own weight. Each is the first in the table, of those not yet named, whose weight is within 1e-9 of the largest that's left.
 - `project`, `rebuild` and `score` refuse input of the wrong size, or with a NaN or an infinity, and refuse anything else only as `too_large`. `score` does that exactly when what rebuilding loses, as it works that out, or its length isn't finite, whatever the tolerance is. When the other two do is only tested, and so is which reason any of them gives for bad input. `project` and `rebuild` return the right number of values.
 - Each of `project`'s coordinates is a component's weights times the row, as the model's columns center and scale it. A score's `distance` is the length of what projecting and rebuilding loses from that centered row. The arithmetic of centering, scaling, rebuilding and lengths is only tested.
-- A score's `changed_constants` are just the constant columns in which the row has a new value, in the table's order.
+- A score's `changed_constants` are just the constant columns in which the row's value and the constant aren't the same but for rounding, in the table's order.
 - A row is poor exactly when it changes a constant or its `distance` is over its `limit`. That limit is the larger of `tolerance` times `typical_distance`, up to the largest float, and an allowance for rounding. Working out those two is only tested, and the proof would allow an allowance of any size. So it's only tested that rounding alone flags nothing, and that the allowance is small enough to let a poor row be flagged.
 - `poor_rows` gives exactly the rows whose score is poor, once each and in order. It fails only if a row can't be scored, and names such a row.
 
-Checked on every call: that variances, coordinates, rebuilt rows and scores are finite, and that no singular value is negative, which the proof of the order relies on.
+Checked on every call: that variances, coordinates, rebuilt rows and scores are finite, and that no singular value is negative, which the proof of the order relies on. `fit` also checks that the constant of unequal values is within their range, and the same as each but for rounding. Given that check, it's proved that no training row changes a constant column.
 
 Only tested, besides what's named above: that the components are perpendicular unit vectors in the directions of greatest spread, that a constant column changes nothing else about them, that the rows' order changes nothing, that the model's other numbers are finite, the order of `constant_columns`, the value of `kept_share`, and that no good input causes a panic. The tests compare the arithmetic with a 50-digit reference, with a plain covariance matrix and with matrices whose answers are known. They try generated tables with ties, repeated rows and columns, and numbers from 5e-324 to 1.7e308, and values on each side of the thresholds in NOTES.md.
 

@@ -1,6 +1,7 @@
 // How each column is centered and scaled.
 
 import math
+import ./constants
 import ./linear/vectors
 import ./spread
 
@@ -25,18 +26,32 @@ pub type Column {
 // sums are exact, so the values' order makes no difference.
 internal fn measure(name: Str, values: [F64], scaling: Scaling) -> Column? {
   require values.size >= 2
+  proved require every value in values { value.is_finite() }
+
   claim (result is not none) == fits(values, scaling)
   claim if result is some(column) {
-    column.name == name and column.is_constant == values.all(value => value == values[0])
+    column.name == name and column.is_constant == constants.is_constant(values)
   }
 
-  claim if result is some(column) and column.is_constant { column.mean() == values[0] }
-
-  if values.all(value => value == values[0]) {
-    return Column { name, is_constant: true, scale: 1.0, origin: values[0], half_offset: 0.0 }
+  claim if result is some(column) and column.is_constant {
+    constants.stands_for(column.mean(), values)
   }
 
-  origin = origin_of(values)
+  claim if result is some(column) and values.all(value => value == values[0]) {
+    column.is_constant and column.mean() == values[0]
+  }
+
+  (low, high) = range_of(values)
+  proof constants.ends_decide(values, low, high)
+  prove low.is_finite() and high.is_finite()
+  prove if values.all(value => value == values[0]) { low == high }
+  prove if low == high { constants.agree(low, high) }
+  if constants.are_same(low, high) {
+    constant = constants.mean_of(values, low, high)
+    return Column { name, is_constant: true, scale: 1.0, origin: constant, half_offset: 0.0 }
+  }
+
+  origin = origin_of(low, high)
   half_offset = half_offset_of(values, origin)
   deviation = deviation_of(values, origin, half_offset)
   if not spread.is_in_range(deviation) { return none }
@@ -56,19 +71,27 @@ internal fn measure(name: Str, values: [F64], scaling: Scaling) -> Column? {
 // Whether a column is constant, or has a standard deviation that a float holds. Left in its own
 // units, its variance mustn't overflow either.
 internal spec fn fits(values: [F64], scaling: Scaling) -> Bool {
-  if values.size < 2 or values.all(value => value == values[0]) { return true }
-  origin = origin_of(values)
+  if values.size < 2 or constants.is_constant(values) { return true }
+  (low, high) = range_of(values)
+  origin = origin_of(low, high)
   deviation = deviation_of(values, origin, half_offset_of(values, origin))
   spread.is_normal(deviation) and (scaling is :unit_variance or (deviation * deviation).is_finite())
 }
 
-// Returns the number in the values' range that's nearest to 0. Measuring from there makes no value
-// larger, and so loses none of its digits.
-fn origin_of(values: [F64]) -> F64 {
+// Returns the lowest value and the highest. -0 counts as below 0, whichever comes first.
+fn range_of(values: [F64]) -> (F64, F64) {
+  claim if every value in values { value.is_finite() } {
+    values.min() == result.0 and values.max() == result.1
+  }
+
   var low = values[0], high = values[0]
   for value in values { (low, high) = (min(low, value), max(high, value)) }
-  F64(0.0).clamp(low, high)
+  (low, high)
 }
+
+// Returns the number in the values' range that's nearest to 0. Measuring from there makes no value
+// larger, and so loses none of its digits.
+fn origin_of(low: F64, high: F64) -> F64 { F64(0.0).clamp(low, high) }
 
 // Returns half of the mean's offset from the origin.
 fn half_offset_of(values: [F64], origin: F64) -> F64 {
@@ -85,6 +108,13 @@ fn deviation_of(values: [F64], origin: F64, half_offset: F64) -> F64 {
 fn half_difference(a: F64, b: F64) -> F64 { 0.5 * a - 0.5 * b }
 
 pub fn Column.mean(self) -> F64 { @restore(0.0) }
+
+// Whether the column is constant, and `value` differs from that by more than rounding.
+internal fn Column.is_changed_by(self, value: F64) -> Bool {
+  claim result == (@is_constant and not constants.agree(value, @mean()))
+
+  @is_constant and not constants.are_same(value, @origin)
+}
 
 // Centers and scales a value. A constant column is set aside, so its values all become 0.
 internal fn Column.standardize(self, value: F64) -> F64 {

@@ -24,12 +24,19 @@ test "a constant column is recognized, and comes back exactly" {
   expect column.restore(7.0) == 0.1
 }
 
+test "a constant of 0 keeps its sign, and the values' order doesn't choose one" {
+  expect measured([-0.0, -0.0], :center_only).mean().bits() == F64(-0.0).bits()
+  expect measured([0.0, -0.0], :center_only).mean().bits()
+    == measured([-0.0, 0.0], :center_only).mean().bits()
+}
+
 expect measured([0.0, -0.0], :unit_variance).is_constant
-expect not measured([0.3, 0.1 + 0.2], :unit_variance).is_constant
+expect measured([0.3, 0.1 + 0.2], :unit_variance).is_constant
+expect not measured([0.0, 0.1 + 0.2 - 0.3], :unit_variance).is_constant
 
 test "values are centered even if no float lies at their mean" {
-  column = measured([1e16, 1e16 + 2.0], :center_only)
-  expect column.standardize(1e16) == -1.0 and column.standardize(1e16 + 2.0) == 1.0
+  column = measured([1e16, 1e16 + 102.0], :center_only)
+  expect column.standardize(1e16) == -51.0 and column.standardize(1e16 + 102.0) == 51.0
 }
 
 test "far values on both sides cost the mean none of the others' digits" {

@@ -4,6 +4,7 @@ pub module
 
 import math
 import ./columns
+import ./constants
 import ./input
 import ./linear/svd
 import ./linear/vectors
@@ -34,7 +35,7 @@ pub data Loading { column: Text, weight: F64 }
 pub data Score {
   distance: F64,  // How far the row is from what projecting and rebuilding it gives.
   limit: F64,  // The largest distance that counts as well described.
-  changed_constants: List<Text>,  // The constant columns in which the row has another value.
+  changed_constants: List<Text>,  // The constant columns that the row changes, beyond rounding.
 }
 
 // How many times the typical distance a well-described row may be from its rebuilt self.
@@ -93,10 +94,10 @@ pub fn fit(rows: [List<F64>], names: [Text], share: F64, scaling: Scaling = :cen
     }
   }
 
-  // A column is set aside exactly when it never varies, and then it has no weight.
+  // A column is set aside exactly when only rounding moves it, and then it has no weight.
   claim if succeeds {
     result.columns.size == names.size and every at, column in result.columns {
-      column.name == names[at] and column.is_constant == rows.all(row => row[at] == rows[0][at])
+      column.name == names[at] and column.is_constant == constants.is_constant(values_at(rows, at))
     }
   }
 
@@ -108,10 +109,19 @@ pub fn fit(rows: [List<F64>], names: [Text], share: F64, scaling: Scaling = :cen
     }
   }
 
-  // New rows are compared with a constant column's mean, so that has to be the constant itself.
+  // New rows are compared with a constant column's mean, so every training row has to agree with
+  // it.
   claim if succeeds {
     every at, column in result.columns {
-      if column.is_constant { column.mean() == rows[0][at] }
+      if column.is_constant { constants.stands_for(column.mean(), values_at(rows, at)) }
+    }
+  }
+
+  claim if succeeds {
+    every at, column in result.columns {
+      if rows.all(row => row[at] == rows[0][at]) {
+        column.is_constant and column.mean() == rows[0][at]
+      }
     }
   }
 
@@ -166,8 +176,16 @@ fn measure_columns(rows: [List<F64>], names: [Text], scaling: Scaling) -> List<C
   claim if succeeds {
     result.size == names.size and every at, column in result {
       column.name == names[at]
-        and column.is_constant == rows.all(row => row[at] == rows[0][at])
-        and if column.is_constant { column.mean() == rows[0][at] }
+        and column.is_constant == constants.is_constant(values_at(rows, at))
+        and if column.is_constant { constants.stands_for(column.mean(), values_at(rows, at)) }
+    }
+  }
+
+  claim if succeeds {
+    every at, column in result {
+      if rows.all(row => row[at] == rows[0][at]) {
+        column.is_constant and column.mean() == rows[0][at]
+      }
     }
   }
 
@@ -241,7 +259,7 @@ pub fn Model.kept_share(self) -> F64 {
   min(@components.sum(component => component.share), 1.0)
 }
 
-// The names of the columns that were set aside because they never varied, in the table's order.
+// The names of the columns that were set aside as constant, in the table's order.
 pub fn Model.constant_columns(self) -> List<Text> {
   claim every column in @columns {
     if column.is_constant { result.has(column.name) }
@@ -371,7 +389,7 @@ pub fn Model.score(self, row: [F64], tolerance: Tolerance = default_tolerance) -
   // A change in a column that was set aside never goes unnoticed.
   claim if succeeds {
     every at, column in @columns {
-      if column.is_constant and row[at] != column.mean() { result.is_poor() }
+      if column.is_changed_by(row[at]) { result.is_poor() }
     }
   }
 
@@ -379,14 +397,12 @@ pub fn Model.score(self, row: [F64], tolerance: Tolerance = default_tolerance) -
   claim if succeeds {
     result.changed_constants
       == range_list(0, @columns.size)
-        .filter(at => @columns[at].is_constant and row[at] != @columns[at].mean())
+        .filter(at => @columns[at].is_changed_by(row[at]))
         .map(at => @columns[at].name)
   }
 
   // A row that's within the caller's tolerance and keeps the constants is never flagged.
-  spec keeps_constants = every at, column in @columns {
-    if column.is_constant { row[at] == column.mean() }
-  }
+  spec keeps_constants = every at, column in @columns { not column.is_changed_by(row[at]) }
 
   claim if succeeds and keeps_constants and result.distance <= tolerance * @typical_distance {
     not result.is_poor()
@@ -488,15 +504,13 @@ fn Model.changed_constants(self, row: [F64]) -> List<Text> {
 
   claim result
     == range_list(0, @columns.size)
-      .filter(at => @columns[at].is_constant and row[at] != @columns[at].mean())
+      .filter(at => @columns[at].is_changed_by(row[at]))
       .map(at => @columns[at].name)
-  claim result.is_empty() == every at, column in @columns {
-    if column.is_constant { row[at] == column.mean() }
-  }
+  claim result.is_empty() == every at, column in @columns { not column.is_changed_by(row[at]) }
 
   var names = List<Text>()
   for at, column in @columns {
-    if column.is_constant and row[at] != column.mean() { names.push(column.name) }
+    if column.is_changed_by(row[at]) { names.push(column.name) }
   }
 
   names

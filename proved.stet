@@ -20,6 +20,21 @@ pub fn rebuild_after_fit(
   pca.fit(rows, names, share, scaling).rebuild(coordinates)
 }
 
+// No training row counts as changing a constant column.
+pub fn score_training_row(
+  rows: [List<F64>],
+  names: [Text],
+  share: F64,
+  scaling: pca.Scaling,
+  index: Size,
+) -> pca.Score {
+  require index < rows.size
+
+  claim if succeeds { result.changed_constants.is_empty() }
+
+  pca.fit(rows, names, share, scaling).score(rows[index])
+}
+
 // A new row's constant columns have no effect on its coordinates.
 pub proof fn constants_are_not_projected(model: pca.Model, a: [F64], b: [F64]) {
   require a.size == model.columns.size, b.size == a.size
