@@ -1,6 +1,6 @@
 import pca
 import random
-import ./helpers { Height, Width, expect_near, names_for, random_table }
+import ./helpers { Height, expect_near, names_for, random_table }
 
 const summed = 0.30000000000000004  // What 0.1 + 0.2 comes to.
 
@@ -87,10 +87,10 @@ test "constants, their means and changes to them agree with whole numbers, at an
 test "a column that only rounding moves changes no component, distance or limit" (
   seed: u32,
   height: Height,
-  width: Width,
   scaling: pca.Scaling,
 ) {
   var rng = random.new(seed)
+  width = rng.between(1, 40)
   plain_rows = random_table(seed, height, width)
   share = each(0.9, 1.0)
   plain = pca.fit(plain_rows, names_for(width), share, scaling)
