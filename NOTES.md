@@ -9,7 +9,7 @@
 ## Rules that must always hold
 1. The components are the perpendicular directions in which my table spreads most, widest first.
 2. I get the share of variation that I asked for, and no more components than that takes.
-3. A constant column is listed by name, and changes nothing about the components. A training row never counts as changing one.
+3. A constant column is listed by name, and changes nothing about the components, distances or limits. A training row never counts as changing one.
 4. The same table gives the same model, signs included, whatever order its rows are in.
 5. A new row is measured against the training data's centering and scaling, and never changes the model.
 6. A row that the model can't rebuild is flagged, and rounding alone never gets one flagged.

@@ -76,13 +76,13 @@ These are proved, for calls that return. Each says where its proof stops.
 **Using a model**
 - `strongest_columns` gives `count` different columns that varied, or all of them if there are fewer, each with its own weight. Each is the first in the table, of those not yet named, whose weight is within 1e-9 of the largest that's left.
 - `project`, `rebuild` and `score` refuse input of the wrong size, or with a NaN or an infinity, and refuse anything else only as `too_large`. `score` does that exactly when what rebuilding loses, as it works that out, or its length isn't finite, whatever the tolerance is. When the other two do is only tested, and so is which reason any of them gives for bad input. `project` and `rebuild` return the right number of values.
-- Each of `project`'s coordinates is a component's weights times the row, as the model's columns center and scale it. A score's `distance` is the length of what projecting and rebuilding loses from that centered row. The arithmetic of centering, scaling, rebuilding and lengths is only tested.
+- Each of `project`'s coordinates is a component's weights times the row, over the varying columns, as the model centers and scales them. A score's `distance` is the length of what projecting and rebuilding loses from that centered row. The arithmetic of centering, scaling, rebuilding and lengths is only tested.
 - A score's `changed_constants` are just the constant columns in which the row's value and the constant aren't the same but for rounding, in the table's order.
 - A row is poor exactly when it changes a constant or its `distance` is over its `limit`. That limit is the larger of `tolerance` times `typical_distance`, up to the largest float, and an allowance for rounding. Working out those two is only tested, and the proof would allow an allowance of any size. So it's only tested that rounding alone flags nothing, and that the allowance is small enough to let a poor row be flagged.
 - `poor_rows` gives exactly the rows whose score is poor, once each and in order. It fails only if a row can't be scored, and names such a row.
 
 Checked on every call: that variances, coordinates, rebuilt rows and scores are finite, and that no singular value is negative, which the proof of the order relies on. `fit` also checks that the constant of unequal values is within their range, and the same as each but for rounding. Given that check, it's proved that no training row changes a constant column.
 
-Only tested, besides what's named above: that the components are perpendicular unit vectors in the directions of greatest spread, that a constant column changes nothing else about them, that the rows' order changes nothing, that the model's other numbers are finite, the order of `constant_columns`, the value of `kept_share`, and that no good input causes a panic. The tests compare the arithmetic with a 50-digit reference, with a plain covariance matrix and with matrices whose answers are known. They try generated tables with ties, repeated rows and columns, and numbers from 5e-324 to 1.7e308, and values on each side of the thresholds in NOTES.md.
+Only tested, besides what's named above: that the components are perpendicular unit vectors in the directions of greatest spread, that a constant column changes nothing else about them or about distances and limits, that the rows' order changes nothing, that the model's other numbers are finite, the order of `constant_columns`, the value of `kept_share`, and that no good input causes a panic. The tests compare the arithmetic with a 50-digit reference, with a plain covariance matrix and with matrices whose answers are known. They try generated tables with ties, repeated rows and columns, and numbers from 5e-324 to 1.7e308, and values on each side of the thresholds in NOTES.md.
 
 NOTES.md has the choices that SPEC.md left open.

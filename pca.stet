@@ -50,6 +50,10 @@ pub type Model {
   pub readonly all_shares: List<F64>,  // The share of every direction, whether kept or not.
   pub readonly typical_distance: F64,  // The root mean square of the training rows' distances.
   noise_distance: F64,  // What noise could add to the distance of a row of the usual length.
+
+  // Rows are measured without their constant columns, since even a 0 changes how a sum rounds.
+  varying: List<Int>,           // The other columns' positions.
+  directions: List<List<F64>>,  // Each component's weights in those columns.
 }
   claim every at, column in @columns {
     every earlier in 0..at { @columns[earlier].name != column.name }
@@ -65,6 +69,11 @@ pub type Model {
   claim every component in @components { weights.is_oriented(component.weights) }
   claim every component in @components {
     every weight in component.weights { -1.0 <= weight <= 1.0 }
+  }
+
+  claim @varying == varying_positions(@columns)
+  claim @directions.size == @components.size and every index, component in @components {
+    identical(@directions[index], @varying.map(at => component.weights[at]))
   }
 
 // Finds the fewest components that preserve `share` of the table's variance, such as 0.95. Each
@@ -158,12 +167,16 @@ pub fn fit(rows: [List<F64>], names: [Text], share: F64, scaling: Scaling = :cen
     weights: weights_by_column(singulars[at].direction, measured),
   })
 
+  varying = varying_positions(measured)
+  directions = components.map(component => varying.map(at => component.weights[at]))
   Model {
     columns: measured,
     components,
     all_shares,
     typical_distance: vectors.length(values[kept..]).hypot(noise) / F64(rows.size).sqrt(),
     noise_distance: svd.noise_ratio * vectors.length(values) / F64(rows.size).sqrt(),
+    varying,
+    directions,
   }
 }
 
@@ -343,9 +356,11 @@ pub fn Model.project(self, row: [F64]) -> List<F64> fails RowProblem {
   claim if input.is_row(row, @columns.size) { succeeds or fails :too_large } else { fails }
 
   // Only what was learned in training goes into the centering and scaling.
-  spec point = range_list(0, @columns.size).map(at => @columns[at].standardize(row[at]))
+  spec point = @varying.map(at => @columns[at].standardize(row[at]))
   claim if succeeds {
-    every at, component in @components { result[at] == math.dot(component.weights, point) }
+    every at, component in @components {
+      result[at] == math.dot(@varying.map(column => component.weights[column]), point)
+    }
   }
 
   input.check_row(row, @columns.size)
@@ -370,7 +385,9 @@ pub fn Model.rebuild(self, coordinates: [F64]) -> List<F64> fails RowProblem {
 
   input.check_row(coordinates, @components.size)
   point = @point_at(coordinates)
-  refuse_overflow(List.filled_by(@columns.size, at => @columns[at].restore(point[at])))
+  var by_column = List.filled(@columns.size, 0.0)
+  for index, at in @varying { by_column[at] = point[index] }
+  refuse_overflow(List.filled_by(@columns.size, at => @columns[at].restore(by_column[at])))
 }
 
 // Measures what projecting and rebuilding a row loses.
@@ -382,7 +399,7 @@ pub fn Model.score(self, row: [F64], tolerance: Tolerance = default_tolerance) -
   // A good row is refused only if its own distance overflows, whatever the tolerance is.
   claim if input.is_row(row, @columns.size) {
     succeeds
-      == (input.is_row(@lost_from(@standardize(row)), @columns.size)
+      == (input.is_row(@lost_from(@standardize(row)), @varying.size)
         and vectors.length(@lost_from(@standardize(row))).is_finite())
   }
 
@@ -484,8 +501,10 @@ pub fn Model.poor_rows(
 fn Model.rounding_distance(self, row: [F64], point: [F64], lost: [F64]) -> F64 {
   // A column's last digit only counts as far as it could move the row the way that it's off.
   direction = @direction_of(lost)
-  last_digits = varying_positions(@columns)
-    .sum(at => (direction[at] * (F64.epsilon() * row[at] / @columns[at].scale)).abs())
+  var last_digits = 0.0
+  for index, at in @varying {
+    last_digits += (direction[index] * (F64.epsilon() * row[at] / @columns[at].scale)).abs()
+  }
 
   // The point is shrunk first, since its own length may overflow.
   @noise_distance + vectors.length(point.map(value => svd.noise_ratio * value)) + 2.0 * last_digits
@@ -517,26 +536,23 @@ fn Model.changed_constants(self, row: [F64]) -> List<Text> {
 }
 
 fn Model.standardize(self, row: [F64]) -> List<F64> {
-  List.filled_by(@columns.size, at => @columns[at].standardize(row[at]))
+  @varying.map(at => @columns[at].standardize(row[at]))
 }
 
-// A point is a row that has been centered and scaled.
+// A point is a row's varying columns, centered and scaled.
 fn Model.coordinates_of(self, point: [F64]) -> List<F64> {
-  @components.map(component => math.dot(component.weights, point))
+  @directions.map(direction => math.dot(direction, point))
 }
 
 fn Model.point_at(self, coordinates: [F64]) -> List<F64> {
-  var point = List.filled(@columns.size, 0.0)
-  for at, component in @components {
-    vectors.add_scaled(edit point, component.weights, coordinates[at])
-  }
-
+  var point = List.filled(@varying.size, 0.0)
+  for at, direction in @directions { vectors.add_scaled(edit point, direction, coordinates[at]) }
   point
 }
 
 // Returns how a point's rebuilt self differs from it.
 fn Model.lost_from(self, point: [F64]) -> List<F64> {
-  claim result.size == @columns.size
+  claim result.size == @varying.size
   claim every at, difference in result {
     identical(difference, @point_at(@coordinates_of(point))[at] - point[at])
   }
