@@ -1,0 +1,60 @@
+import pca
+import random
+import ./helpers { dot, names_for }
+
+// Each column is a fixed mix of three hidden factors, plus its own noise.
+type Source { mixes: List<List<F64>>, rng: random.Rng }
+
+fn Source.new(seed: u32, width: Int) -> Source {
+  var rng = random.new(seed)
+  mixes = List.filled_by(width, _ => List.filled_by(3, _ => rng.normal()))
+  Source { mixes, rng }
+}
+
+fn Source.draw(edit self, height: Int, noise: F64 = 1.0) -> List<List<F64>> {
+  List.filled_by(height, _ => {
+    factors = List.filled_by(3, _ => @rng.normal())
+    @mixes.map(mix => dot(mix, factors) + noise * @rng.normal())
+  })
+}
+
+fn expect_good_verdicts(model: pca.Model, edit source: Source) {
+  expect model.poor_rows(source.draw(200)).size <= 4
+  expect model.poor_rows(source.draw(200, 10.0)).size >= 196
+}
+
+test "a short table's model passes new rows from its source, and flags noisier ones" {
+  set_time_limit(120s)
+
+  (height, width) = each((50, 1000), (20, 500), (100, 100))
+  var source = Source.new(1, width)
+  model = pca.fit(source.draw(height), names_for(width), each(0.95, 0.99), each(pca.Scaling.all))
+  expect_good_verdicts(model, edit source)
+}
+
+test "so does one that rebuilds its training rows perfectly" {
+  var source = Source.new(1, 1000)
+  model = pca.fit(source.draw(50), names_for(1000), 1.0, each(pca.Scaling.all))
+  expect model.components.size == 49 and model.typical_distance < 1e-12
+  expect_good_verdicts(model, edit source)
+}
+
+test "a short table whose relation is exact still flags a small departure" {
+  rows = List.filled_by(6, at => [1.0, 2.0, -1.0].map(slope => slope * F64(at + 1)))
+  model = pca.fit(rows, names_for(3), 0.95)
+  score = model.score([3.0, 6.001, -3.0])
+  expect score.is_poor() and score.distance.is_near(0.000577, 5e-7)
+  expect not model.score([10.0, 20.0, -10.0]).is_poor()
+}
+
+test "README.md's example flags a short, heavy person and not an ordinary one" {
+  rows: List<List<F64>> = [
+    [170.0, 65.0, 2.0],
+    [182.0, 81.0, 2.0],
+    [158.0, 52.0, 2.0],
+    [175.0, 74.0, 2.0],
+  ]
+
+  model = pca.fit(rows, ["height", "weight", "legs"], 0.95, :unit_variance)
+  expect model.poor_rows([[178.0, 77.0, 2.0], [160.0, 95.0, 2.0]]) == [1]
+}
