@@ -1,6 +1,6 @@
 import pca
 import random
-import ./helpers { dot, names_for }
+import ./helpers { Percent, dot, names_for }
 
 // Each column is a fixed mix of three hidden factors, plus its own noise.
 type Source { mixes: List<List<F64>>, rng: random.Rng }
@@ -57,4 +57,20 @@ test "README.md's example flags a short, heavy person and not an ordinary one" {
 
   model = pca.fit(rows, ["height", "weight", "legs"], 0.95, :unit_variance)
   expect model.poor_rows([[178.0, 77.0, 2.0], [160.0, 95.0, 2.0]]) == [1]
+}
+
+// A dozen rows give only a rough idea of a source's spread, so this allows up to a tenth.
+test "few good rows are flagged, whatever the table's shape, the share and the repeats" (
+  seed: u32,
+  percent: Percent,
+  scaling: pca.Scaling,
+) {
+  set_time_limit(120s)
+
+  var rng = random.new(seed)
+  (height, width, repeats) = (rng.between(12, 40), rng.between(20, 120), rng.between(1, 3))
+  var source = Source.new(seed, width)
+  rows = source.draw(height).flat_map(row => List.filled(repeats, row))
+  model = pca.fit(rows, names_for(width), F64(percent) / 100.0, scaling)
+  expect model.poor_rows(source.draw(100)).size <= 10
 }
