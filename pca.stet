@@ -5,7 +5,9 @@ pub module
 import math
 import ./columns
 import ./constants
+import ./holdout
 import ./input
+import ./linear/subspace
 import ./linear/svd
 import ./linear/vectors
 import ./selection
@@ -38,7 +40,7 @@ pub data Score {
   changed_constants: List<Text>,  // The constant columns that the row changes, beyond rounding.
 }
 
-// How many times the typical distance a well-described row may be from its rebuilt self.
+// How many times the baseline distance a well-described row may be from its rebuilt self.
 pub type Tolerance = F64 where it.is_finite() and it >= 0.0
 
 pub const default_tolerance = 3.0
@@ -49,6 +51,10 @@ pub type Model {
   pub readonly components: List<Component>,  // Those that were kept, largest variance first.
   pub readonly all_shares: List<F64>,  // The share of every direction, whether kept or not.
   pub readonly typical_distance: F64,  // The root mean square of the training rows' distances.
+
+  // What a tolerance multiplies. It's `typical_distance`, or for a table with few rows for its
+  // columns, how far they typically lie from a model that was fitted without them, if that's more.
+  pub readonly baseline_distance: F64,
   noise_distance: F64,  // What noise could add to the distance of a row of the usual length.
 
   // Rows are measured without their constant columns, since even a 0 changes how a sum rounds.
@@ -71,6 +77,7 @@ pub type Model {
     every weight in component.weights { -1.0 <= weight <= 1.0 }
   }
 
+  claim not (@baseline_distance < @typical_distance)
   claim @varying == varying_positions(@columns)
   claim @directions.size == @components.size and every index, component in @components {
     identical(@directions[index], @varying.map(at => component.weights[at]))
@@ -150,6 +157,21 @@ pub fn fit(rows: [List<F64>], names: [Text], share: F64, scaling: Scaling = :cen
     every at, component in result.components { identical(component.share, result.all_shares[at]) }
   }
 
+  // Only a short table's limit comes from rows that were held out, and that never lowers it.
+  claim if succeeds {
+    identical(
+      result.baseline_distance,
+      if 3 <= rows.size < 10 * result.columns.count(column => not column.is_constant) {
+        max(
+          result.typical_distance,
+          holdout.typical_distance(sorted_points(rows, result.columns), result.components.size),
+        )
+      } else {
+        result.typical_distance
+      },
+    )
+  }
+
   input.check_table(rows, names)
   input.check_share(share)
 
@@ -169,11 +191,19 @@ pub fn fit(rows: [List<F64>], names: [Text], share: F64, scaling: Scaling = :cen
 
   varying = varying_positions(measured)
   directions = components.map(component => varying.map(at => component.weights[at]))
+  typical_distance = vectors.length(values[kept..]).hypot(noise) / F64(rows.size).sqrt()
+  baseline_distance = if holdout.is_short(rows.size, varying.size) {
+    max(typical_distance, holdout.typical_distance(sorted_points(rows, measured), kept))
+  } else {
+    typical_distance
+  }
+
   Model {
     columns: measured,
     components,
     all_shares,
-    typical_distance: vectors.length(values[kept..]).hypot(noise) / F64(rows.size).sqrt(),
+    typical_distance,
+    baseline_distance,
     noise_distance: svd.noise_ratio * vectors.length(values) / F64(rows.size).sqrt(),
     varying,
     directions,
@@ -217,12 +247,17 @@ fn values_at(rows: [List<F64>], at: Int) -> List<F64> { rows.map(row => row[at])
 fn decompose_varying(rows: [List<F64>], measured: [Column]) -> svd.Decomposition {
   claim svd.is_descending(result.singulars)
 
-  // Where variances tie or nearly do, rounding picks the directions and their signs. Sorting keeps
-  // the rows' order out of that. Adding 0 turns -0 into 0, since a sort can't tell them apart.
+  svd.decompose(sorted_points(rows, measured))
+}
+
+// Where variances tie or nearly do, rounding picks the directions and their signs. Sorting keeps
+// the rows' order out of that, and out of which rows are held out together.
+fn sorted_points(rows: [List<F64>], measured: [Column]) -> List<List<F64>> {
+  // Adding 0 turns -0 into 0, since a sort can't tell them apart.
   varying = varying_positions(measured)
   var points = rows.map(row => varying.map(at => measured[at].standardize(row[at]) + 0.0))
   points.sort()
-  svd.decompose(points)
+  points
 }
 
 // Returns the variances of the fewest leading directions that reach `share`.
@@ -364,7 +399,7 @@ pub fn Model.project(self, row: [F64]) -> List<F64> fails RowProblem {
   }
 
   input.check_row(row, @columns.size)
-  refuse_overflow(@coordinates_of(@standardize(row)))
+  refuse_overflow(subspace.coordinates_of(@directions, @standardize(row)))
 }
 
 // Turns coordinates back into a whole row in the table's own units, constant columns included.
@@ -384,7 +419,7 @@ pub fn Model.rebuild(self, coordinates: [F64]) -> List<F64> fails RowProblem {
   }
 
   input.check_row(coordinates, @components.size)
-  point = @point_at(coordinates)
+  point = subspace.point_at(@directions, coordinates, @varying.size)
   var by_column = List.filled(@columns.size, 0.0)
   for index, at in @varying { by_column[at] = point[index] }
   refuse_overflow(List.filled_by(@columns.size, at => @columns[at].restore(by_column[at])))
@@ -421,18 +456,23 @@ pub fn Model.score(self, row: [F64], tolerance: Tolerance = default_tolerance) -
   // A row that's within the caller's tolerance and keeps the constants is never flagged.
   spec keeps_constants = every at, column in @columns { not column.is_changed_by(row[at]) }
 
+  claim if succeeds and keeps_constants and result.distance <= tolerance * @baseline_distance {
+    not result.is_poor()
+  }
+
+  // So holding rows out never flags one that the training rows' own distances would pass.
   claim if succeeds and keeps_constants and result.distance <= tolerance * @typical_distance {
     not result.is_poor()
   }
 
-  // One that's beyond it is always flagged, unless rounding could explain that.
+  // One that's beyond the tolerance is always flagged, unless rounding could explain that.
   claim if succeeds {
     result.is_poor() == (result.distance > result.limit or not keeps_constants)
   }
 
   claim if succeeds {
     result.limit == max(
-      min(tolerance * @typical_distance, F64.max_value()),
+      min(tolerance * @baseline_distance, F64.max_value()),
       @rounding_distance(row, @standardize(row), @lost_from(@standardize(row))),
     )
   }
@@ -449,10 +489,10 @@ pub fn Model.score(self, row: [F64], tolerance: Tolerance = default_tolerance) -
   if not distance.is_finite() { fail :too_large }
 
   // No distance is over the largest float, so stopping there changes no verdict.
-  tolerated = min(tolerance * @typical_distance, F64.max_value())
+  tolerated = min(tolerance * @baseline_distance, F64.max_value())
   limit = max(tolerated, @rounding_distance(row, point, lost))
   if not limit.is_finite() {
-    panic("the typical distance and rounding's allowance are finite")
+    panic("the baseline distance and rounding's allowance are finite")
   }
 
   Score { distance, limit, changed_constants: @changed_constants(row) }
@@ -535,32 +575,12 @@ fn Model.changed_constants(self, row: [F64]) -> List<Text> {
   names
 }
 
+// Turns a row into a point, which is its varying columns, centered and scaled.
 fn Model.standardize(self, row: [F64]) -> List<F64> {
   @varying.map(at => @columns[at].standardize(row[at]))
 }
 
-// A point is a row's varying columns, centered and scaled.
-fn Model.coordinates_of(self, point: [F64]) -> List<F64> {
-  @directions.map(direction => math.dot(direction, point))
-}
-
-fn Model.point_at(self, coordinates: [F64]) -> List<F64> {
-  var point = List.filled(@varying.size, 0.0)
-  for at, direction in @directions { vectors.add_scaled(edit point, direction, coordinates[at]) }
-  point
-}
-
-// Returns how a point's rebuilt self differs from it.
-fn Model.lost_from(self, point: [F64]) -> List<F64> {
-  claim result.size == @varying.size
-  claim every at, difference in result {
-    identical(difference, @point_at(@coordinates_of(point))[at] - point[at])
-  }
-
-  var lost = @point_at(@coordinates_of(point))
-  vectors.add_scaled(edit lost, point, -1.0)
-  lost
-}
+fn Model.lost_from(self, point: [F64]) -> List<F64> { subspace.lost_from(@directions, point) }
 
 fn refuse_overflow(take numbers: List<F64>) -> List<F64> fails RowProblem {
   if not numbers.all(number => number.is_finite()) { fail :too_large }

@@ -8,6 +8,6 @@ test "the demo sets the altitude aside, and flags only the broken thermometer" {
   expect code == 0
   expect lines[0] == "Set aside: altitude"
   expect lines[1] == "Component 0 explains 60.3%: ground 0.57, humidity -0.57, air 0.57"
-  expect lines[7] == "Distance:   0.01 of 0.29 allowed, so described well"
-  expect lines[12] == "Distance:   1.43 of 0.29 allowed, so described poorly"
+  expect lines[7] == "Distance:   0.01 of 0.61 allowed, so described well"
+  expect lines[12] == "Distance:   1.43 of 0.61 allowed, so described poorly"
 }

@@ -74,6 +74,7 @@ test "a table of awkward numbers gets a sound model, or is refused" (
   expect verdict_on(rows, scaling) != :does_not_fit
   expect model.typical_distance.is_finite()
     and model.columns.all(column => column.mean().is_finite())
+  expect model.baseline_distance.is_finite() and model.baseline_distance >= model.typical_distance
   expect model.components.is_empty() == (model.constant_columns().size == width)
   expect model.components.size < height
   expect model.components.map(component => -component.variance).is_sorted()

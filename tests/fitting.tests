@@ -230,6 +230,7 @@ fn expect_order_is_ignored(seed: u32, height: Int, width: Int, scaling: pca.Scal
   rng.shuffle(edit rows)
   other = pca.fit(rows, names_for(width), 0.8, scaling)
   expect other.components == model.components and other.all_shares == model.all_shares
+  expect other.baseline_distance == model.baseline_distance
   for row in rows {
     expect other.project(row) == model.project(row) and other.score(row) == model.score(row)
   }

@@ -2,14 +2,25 @@ import pca
 import random
 import ./helpers { Height, Percent, Width, dot, names_for, random_table, uneven_table }
 
-// The component is the x axis, and every training row is 1 away from it.
+// The component is the x axis, and every training row is 1 away from it. The table isn't short.
 fn strip_model() -> pca.Model {
-  rows: List<List<F64>> = [[-9.0, 1.0, 5.0], [-9.0, -1.0, 5.0], [9.0, 1.0, 5.0], [9.0, -1.0, 5.0]]
-  pca.fit(rows, ["x", "y", "fixed"], 0.9)
+  var rows = List<List<F64>>()
+  for x in [-20.0, -16.0, -12.0, -8.0, -4.0, 4.0, 8.0, 12.0, 16.0, 20.0] {
+    for y in [-1.0, 1.0] { rows.push([x, y, 5.0]) }
+  }
+
+  pca.fit(rows, ["x", "y", "fixed"], 0.95)
+}
+
+fn repeated(rows: [List<F64>], times: Int) -> List<List<F64>> {
+  List.filled_by(times * rows.size, at => copy rows[at % rows.size])
 }
 
 test "a row is poor beyond three times the typical distance" {
   model = strip_model()
+  expect model.components.size == 1 and model.baseline_distance.is_near(1.0, 1e-14)
+  expect model.poor_rows([[0.0, 3.1, 5.0], [0.0, 2.9, 5.0]]) == [0]
+
   score = model.score([4.0, -3.1, 5.0])
   expect score.distance.is_near(3.1, 1e-14) and score.limit.is_near(3.0, 1e-14) and score.is_poor()
   expect not model.score([4.0, -2.9, 5.0]).is_poor()
@@ -97,7 +108,9 @@ test "a training row isn't flagged for a direction that was dropped as noise" {
   model = pca.fit(rows, ["x", "y"], 1.0)
   expect model.all_shares.size == 1 and model.score(rows[2]).distance.is_near(9e-11, 1e-20)
   expect model.poor_rows(rows).is_empty()
-  expect model.poor_rows([[0.0, 2e-10]]) == [0]
+
+  long = pca.fit(repeated(rows, 5), ["x", "y"], 1.0)
+  expect long.poor_rows(rows + [[0.0, 2e-10]]) == [4]
 }
 
 // Near 1e12, floats are 0.00012 apart.
@@ -107,9 +120,11 @@ test "a large row's last digit is excused, but not ten times that" {
   expect model.poor_rows([[1e12, 1e12 + 0.00012], [1e12, 1e12 + 0.0012]]) == [1]
 }
 
-test "a scaled column that varies only in its last digit leaves the limit small" {
-  rows: List<List<F64>> = [[1.0, 0.3], [2.0, 0.1 + 0.2], [3.0, 0.3], [4.0, 0.1 + 0.2]]
-  model = pca.fit(rows, ["x", "barely"], 1.0, :unit_variance)
+test "a scaled column that varies only in its last digits leaves the limit small" {
+  // The first is constant but for rounding. The second varies, in a table that isn't short.
+  (other, times) = each((0.1 + 0.2, 1), (0.3 + 4e-15, 5))
+  rows: List<List<F64>> = [[1.0, 0.3], [2.0, other], [3.0, 0.3], [4.0, other]]
+  model = pca.fit(repeated(rows, times), ["x", "barely"], 1.0, :unit_variance)
   expect model.score(rows[0]).limit < 1e-9 and model.poor_rows(rows).is_empty()
 }
 
@@ -171,17 +186,17 @@ test "a long table with a wide column doesn't hide a poor row" {
   expect model.score([0.0, 25.0]).is_poor()
 }
 
-test "listing every training row many times changes no limit" (
+test "listing every training row more often changes no limit, once the table isn't short" (
   seed: u32,
   height: Height,
   width: Width,
 ) {
   (rows, names) = (uneven_table(seed, height, width), names_for(width))
-  repeated = List.filled_by(50 * height, at => copy rows[at % height])
-  (short, long) = (pca.fit(rows, names, 0.9), pca.fit(repeated, names, 0.9))
+  long = pca.fit(repeated(rows, (10 * width).ceil_div(height)), names, 0.9)
+  longer = pca.fit(repeated(rows, 200), names, 0.9)
   for row in rows {
-    limit = short.score(row).limit
-    expect long.score(row).limit.is_near(limit, 1e-3 * limit)
+    limit = long.score(row).limit
+    expect longer.score(row).limit.is_near(limit, 1e-3 * limit)
   }
 }
 
@@ -225,7 +240,9 @@ test "a column that's rebuilt whole hides nothing in the others" (
     rows.push([x, -x, low + step])
   }
 
-  model = pca.fit(rows, names_for(3), 1.0, scaling)
+  // Holding out two of just four rows loses a direction, so those are repeated until none has to
+  // be.
+  model = pca.fit(repeated(rows, if height == 2 { 8 } else { 1 }), names_for(3), 1.0, scaling)
   miss = 1e-6 * (model.components[0].variance.sqrt() * model.columns[0].scale)
   expect model.poor_rows(rows).is_empty()
   expect model.score([rows[0][0] + miss, rows[0][1] + miss, low]).is_poor()

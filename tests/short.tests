@@ -1,6 +1,6 @@
 import pca
 import random
-import ./helpers { Percent, dot, names_for }
+import ./helpers { Height, Percent, Width, dot, names_for, random_table }
 
 // Each column is a fixed mix of three hidden factors, plus its own noise.
 type Source { mixes: List<List<F64>>, rng: random.Rng }
@@ -73,4 +73,66 @@ test "few good rows are flagged, whatever the table's shape, the share and the r
   rows = source.draw(height).flat_map(row => List.filled(repeats, row))
   model = pca.fit(rows, names_for(width), F64(percent) / 100.0, scaling)
   expect model.poor_rows(source.draw(100)).size <= 10
+}
+
+// NOTES.md's rule, by way of the public calls. At least three of the rows have to differ.
+fn plain_held_out_distance(rows: [List<F64>], model: pca.Model) -> F64 {
+  width = model.columns.size
+  scaled = rows.map(row => List.filled_by(width, at => row[at] / model.columns[at].scale))
+  var different = scaled.sorted(), squares = 0.0
+  different.dedup()
+  for group in 0..3 {
+    var held = List<List<F64>>()
+    for at in group..different.size by 3 { held.push(different[at]) }
+    without = pca.fit(scaled.filter(row => not held.has(row)), names_for(width), 1.0)
+    for row in scaled.filter(row => held.has(row)) {
+      var coordinates = without.project(row)
+      for at in model.components.size..coordinates.size { coordinates[at] = 0.0 }
+      for at, value in without.rebuild(coordinates) { squares += (row[at] - value).powi(2) }
+    }
+  }
+
+  (squares / F64(rows.size)).sqrt()
+}
+
+test "the baseline follows the rule for holding rows out, and the tolerance multiplies it" (
+  seed: u32,
+  height: Height,
+  width: Width,
+  percent: Percent,
+  scaling: pca.Scaling,
+) {
+  var rng = random.new(seed)
+  rows = random_table(seed, height + 1, width).flat_map(row => List.filled(rng.between(1, 3), row))
+  model = pca.fit(rows, names_for(width), F64(percent) / 100.0, scaling)
+  var expected = model.typical_distance
+  if rows.size < 10 * width {
+    expected = max(expected, plain_held_out_distance(rows, model))
+  }
+
+  expect model.baseline_distance.is_near(expected, 1e-8)
+
+  allowance = model.score(rows[0], 0.0).limit
+  expect model.score(rows[0], 2.5).limit == max(2.5 * model.baseline_distance, allowance)
+}
+
+// The table has two noisy columns and a constant one.
+fn raises_the_baseline(height: Int) -> Bool {
+  rows = random_table(1, height, 2).map(row => row + [7.0])
+  model = pca.fit(rows, names_for(3), 0.5, :unit_variance)
+  model.baseline_distance > model.typical_distance
+}
+
+test raises_the_baseline {
+  2  => false
+  3  => true
+  19 => true
+  20 => false
+}
+
+// Without the last row, what's left is constant, or has a variance that's too small for a float.
+test "a table isn't refused for what holding a row out leaves" {
+  step = each(0.0, 5e-324, 1e-200)
+  model = pca.fit([[0.0, 0.0], [step, 0.0], [3.0, 4.0]], ["x", "y"], 0.9)
+  expect model.baseline_distance.is_near(5.0 / F64(3.0).sqrt(), 1e-14)
 }
