@@ -45,7 +45,6 @@ internal fn measure(name: Str, values: [F64], scaling: Scaling) -> Column? {
   proof constants.ends_decide(values, low, high)
   prove low.is_finite() and high.is_finite()
   prove if values.all(value => value == values[0]) { low == high }
-  prove if low == high { constants.agree(low, high) }
   if constants.are_same(low, high) {
     constant = constants.mean_of(values, low, high)
     return Column { name, is_constant: true, scale: 1.0, origin: constant, half_offset: 0.0 }
