@@ -54,10 +54,10 @@ A column is constant if its lowest and highest values are the same but for round
 A row is poor if it changes a constant column, or if its distance is more than `tolerance` (3 by default) times `model.baseline_distance`. For most tables that's `model.typical_distance`, the root mean square of the training rows' distances.
 
 A table is *short* if it has three rows or more, but fewer than ten for each varying column. Its model fits its own rows much better than new ones. So `fit` holds out a third of the rows at a time, and the baseline is how far they typically lie from a model of the rest, or `typical_distance` if that's larger. NOTES.md has the exact rule. It's weak in these places:
-- Two thirds of the rows make a worse model than all of them, so the limit tends to be high, and can pass a poor row. That's worst when the model keeps more components than two thirds of the rows can show, and leaves few directions out, as a share of 1 does for a square table, or two components do for four rows.
+- Two thirds of the rows make a worse model than all of them, so the limit tends to be high, and can pass a poor row. That's worst when the model keeps more components than two thirds of the rows can show, and leaves few directions out, as a share of 1 does for a square table, or two components do for four rows. Fitted to 100 rows of 100 columns for a share of 1, a model passes most rows that have ten times the noise.
 - One training row that's unlike the others raises the limit for every row.
 - Rows that are nearly copies of each other, but not equal, land in different groups and vouch for each other, so good rows may still be flagged. The same goes for a table with just two different rows, or one that's long only because its rows are repeated.
-- The scales come from the whole table. With scaling and only three or four rows, they're rough enough to get good rows flagged.
+- The scales come from the whole table. With scaling and only three rows, they're rough enough to get nearly half of the good rows flagged.
 
 In those cases, choose the tolerance by scoring good rows that you left out of training.
 
