@@ -1,16 +1,18 @@
 # Notes
 
 ## Open questions about the spec
-- **Is a short table's "five times as long" measured against that very table, or an ordinary one of its size?** We take it to be an ordinary one, and those took up to 4.4 times as long. But a table whose columns are exactly unrelated, as in a designed experiment, is unusually quick to decompose, and isn't once rows are held out. One of 512 by 300 went from 0.02 to 0.26 seconds, where a noisy one of 600 by 300 went from 0.12 to 0.45.
+- **Does "rounding alone" include the training rows' own last digits, magnified by a far row?** We take it as scoring does: the directions are estimates, and the allowances cover an error of 1e-10 in them. Columns that are over a million times as large as their spread can give a larger one. A row that's many standard deviations out along their true relation may then have suspects.
 
 ## Rules that must always hold
 1. The components are the perpendicular directions in which my table spreads most, widest first.
 2. I get the share of variation that I asked for, and no more components than that takes.
-3. A constant column is listed by name, and changes nothing about the components, distances or limits. A training row never counts as changing one.
-4. The same table gives the same model, signs and limits included, whatever order its rows are in.
+3. A constant column is listed by name, and changes nothing about the components, measures or limits. A training row never counts as changing one.
+4. The same table gives the same model, signs and limits included, whatever order its rows are in. The same goes for a watch and its good rows.
 5. A new row is measured against the training data's centering and scaling, and never changes the model.
 6. A row that the model can't rebuild is flagged, and rounding alone never gets one flagged.
 7. Bad input is refused with a reason. I never get a NaN or an infinity in place of an answer.
+8. At most one in N of the good rows that I gave a watch raises an alarm, and a larger N never adds an alarm.
+9. Rounding alone never raises an alarm or makes a suspect.
 
 ## Other rules
 - Scoring measures how well the model describes a row. A poorly described row is one that the model can't rebuild, or that changes a constant. Being extreme doesn't itself flag a row. But the directions are estimates, so a row far enough along one is flagged, such as 100 standard deviations out after 100 noisy training rows.
@@ -19,6 +21,7 @@
   2. Deal them into three groups in turn. Equal rows go together, in one turn, unless there are only two different rows. Then they're dealt one by one.
   3. For each group, center the other two on their own mean, without scaling them again. Take as many of their leading directions as the model kept, or all that aren't noise if there are fewer. Measure how far each of the group's rows is from what that mean and those directions rebuild.
   4. `baseline_distance` is the root mean square of all the rows' distances, or `typical_distance` if that's larger.
+- A short table may take five times as long to fit as an ordinary table of its size.
 - Variances and standard deviations are the sample ones, which divide by one less than the number of rows.
 - Components that fall short of the requested share by 1e-12 or less count as reaching it, so that rounding doesn't add one. A share of 1 gets no such slack.
 - A direction with under 1e-10 of the first one's standard deviation is rounding noise. It's never kept, even for a share of 1, and isn't in `all_shares`. It does count in `typical_distance`. So without scaling, a column that varies by 1 beside one that varies by 1e12 is rebuilt as its mean.
@@ -30,3 +33,18 @@
 - A score's limit is never below what rounding could explain: 1e-10 of a centered training row's typical length (the root mean square), plus 1e-10 of the centered row's, plus what changing each value by 4.4e-16 of itself could add in the direction that the row is off, for its last digits. These are in the score's units, and leave out constant columns.
 - A row is `too_large` to score if its distance overflows, or a centered and scaled value or a coordinate does on the way there. A limit stops at the largest float.
 - A score's `changed_constants` are in the table's order.
+
+### Explaining and watching
+- A column's *freedom* is 1 minus the sum of its squared weights. With 1e-9 or less, it's rebuilt whole, and its surprise is 0.
+- A column's *usual loss* is the largest of:
+  - the root mean square of the training rows' losses there, leaving out the directions that are rounding noise;
+  - for a short table, the same for its held-out rows;
+  - 1e-10 of a centered training row's typical length, times the root of the column's freedom.
+- Each suspect is the first in the table, of those not yet named, whose surprise is at least 0.999999 of the largest that's left.
+- The allowances for rounding have two ingredients, in the distance's units. A row's *noise* is 1e-10 of a centered training row's typical length, plus 1e-10 of the centered row's. Its *last digits* are the most that changing each value by 4.4e-16 of itself could do.
+  - A loss counts as 0 if it's within the noise times the root of the column's freedom, plus what the last digits could add to that loss.
+  - A row is over in distance if it's still over once the allowance of a score's limit is taken off.
+  - It's over in surprise if some column still is once twice its allowance is taken off its loss. That's once for this row, and once for a good row whose loss counted as 0.
+  - It's over in reach if it still is once each coordinate is moved toward 0 by 1e-10 of itself and of its component's standard deviation, a thousandth of the noise, and what the last digits could add to it.
+- A row that's `too_large` to score is too large to explain or check, and so is one whose reach overflows. An explanation is also refused if the surprise or the expected value of a suspect that it lists overflows, or that value does while it's centered and scaled. So a count of 0 may succeed where 1 doesn't. A watch refuses a row whose largest surprise overflows.
+- A watch's refusals are tried in this order: N, the number of good rows, and then each row. A row that can't be measured is refused for that, even if it changes a constant too.
