@@ -2,6 +2,8 @@
 
 pub module
 
+part explaining
+
 import math
 import ./columns
 import ./constants

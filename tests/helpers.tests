@@ -1,3 +1,4 @@
+import pca
 import random
 
 pub type Height = Int where 2 <= it <= 14
@@ -33,3 +34,24 @@ pub fn uneven_table(seed: u32, height: Int, width: Int) -> List<List<F64>> {
   units = List.filled_by(width, _ => F64(10.0).powi(rng.below(15)))
   List.filled_by(height, _ => units.map(unit => unit * rng.normal()))
 }
+
+// The slab spreads widely in x, by 1 in y and by 0.1 in z. It isn't short.
+pub fn slab() -> List<List<F64>> {
+  var rows = List<List<F64>>()
+  for x in [-20.0, -16.0, -12.0, -8.0, -4.0, 4.0, 8.0, 12.0, 16.0, 20.0] {
+    for y in [-1.0, 1.0] {
+      for z in [-0.1, 0.1] { rows.push([x, y, z]) }
+    }
+  }
+
+  rows
+}
+
+pub fn slab_model(share: F64 = 0.95) -> pca.Model { pca.fit(slab(), ["x", "y", "z"], share) }
+
+// The six rows (x, 2x, -x), whose relation is exact.
+pub fn line() -> List<List<F64>> {
+  List.filled_by(6, at => [1.0, 2.0, -1.0].map(slope => slope * F64(at + 1)))
+}
+
+pub fn line_model() -> pca.Model { pca.fit(line(), ["a", "b", "c"], 0.95) }
