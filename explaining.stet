@@ -2,27 +2,64 @@
 
 part of pca
 
+// A column in which a row is further from its rebuilt self than rounding could explain.
+pub data Suspect {
+  column: Text,
+  surprise: F64,  // How many times its usual loss the column loses.
+}
+
 // What's unusual about one row.
 pub data Explanation {
   distance: F64,  // As in a score.
   changed_constants: List<Text>,  // As in a score.
   reach: F64,  // How far out the row is along the components, in their standard deviations.
+  suspects: List<Suspect>,  // Largest surprise first. Ties go in the table's order.
 }
 
-// Says how a row departs from the training rows.
-pub fn Model.explain(self, row: [F64]) -> Explanation fails RowProblem {
-  score = @score(row)
+// All that's measured of one row.
+type Examined {
+  score: Score,
+  reach: F64,
+  surprises: List<F64>,  // One for each varying column. It's infinite if it overflows.
+}
+
+// Says how a row departs from the training rows, and names up to `count` suspects.
+pub fn Model.explain(self, row: [F64], count: Size) -> Explanation fails RowProblem {
+  Examined { score, reach, surprises } = @examine(row)
+  suspects = surprise.rank(surprises, count)
+    .map(index => Suspect { column: @columns[@varying[index]].name, surprise: surprises[index] })
+
+  if not suspects.all(suspect => suspect.surprise.is_finite()) { fail :too_large }
   Explanation {
     distance: score.distance,
     changed_constants: score.changed_constants,
-    reach: @reach_of(subspace.coordinates_of(@directions, @standardize(row))),
+    reach,
+    suspects,
   }
 }
 
-fn Model.reach_of(self, coordinates: [F64]) -> F64 fails RowProblem {
-  reach = vectors.length(
+fn Model.examine(self, row: [F64]) -> Examined fails RowProblem {
+  score = @score(row)
+  point = @standardize(row)
+  reach = @reach_of(subspace.coordinates_of(@directions, point))
+  if not reach.is_finite() { fail :too_large }
+
+  // Rounding leaves a trace of the components in what's lost, which could outweigh the loss in a
+  // column with little freedom. So they're taken out again.
+  lost = refuse_overflow(@lost_from(@lost_from(point)))
+  digits = @varying.map(at => 2.0 * (F64.epsilon() * row[at] / @columns[at].scale).abs())
+  rounding = Rounding.new(@directions, @noise_at(point), digits)
+  surprises = List.filled_by(@varying.size, index => {
+    (usual, loss) = (@usual[index], lost[index].abs())
+    if usual.is_whole() or rounding.explains(@directions, index, usual.freedom, loss) { return 0.0 }
+    loss / usual.loss
+  })
+
+  Examined { score, reach, surprises }
+}
+
+fn Model.reach_of(self, coordinates: [F64]) -> F64 {
+  vectors.length(
     List.filled_by(@components.size, at => coordinates[at] / @components[at].variance.sqrt())
   )
-  if not reach.is_finite() { fail :too_large }
-  reach
 }

@@ -13,10 +13,17 @@ pub fn is_short(row_count: Size, varying_count: Size) -> Bool {
   3 <= row_count < 10 * varying_count
 }
 
-// Returns the root mean square of the points' distances, each from the first `kept` directions of
-// the groups that it isn't in. The points are a table's centered and scaled rows, sorted.
-pub fn typical_distance(points: [List<F64>], kept: Size) -> F64 {
+// The root mean square of the held-out points' distances, and of their losses in each column.
+pub data Typical { distance: F64, losses: List<F64> }
+
+// Measures each point against the first `kept` directions of the groups that it isn't in. The
+// points are a table's centered and scaled rows, sorted, and aren't all 0.
+pub fn measure(points: [List<F64>], kept: Size) -> Typical {
   require points.size >= group_count
+
+  // Measuring in the largest value keeps the squares in range.
+  unit = vectors.largest_magnitude(points.map(point => vectors.largest_magnitude(point)))
+  var squares = List.filled(points[0].size, 0.0)
 
   groups = deal(points)
   positions = List.filled_by(points.size, at => at)
@@ -27,11 +34,16 @@ pub fn typical_distance(points: [List<F64>], kept: Size) -> F64 {
     singulars = svd.decompose(others.map(at => minus(points[at], center))).singulars
     directions = singulars.first_items(kept).map(singular => singular.direction)
     for at in positions.filter(at => groups[at] == group) {
-      distances.push(vectors.length(subspace.lost_from(directions, minus(points[at], center))))
+      lost = subspace.lost_from(directions, minus(points[at], center))
+      distances.push(vectors.length(lost))
+      vectors.add_squares(edit squares, lost, 1.0 / unit)
     }
   }
 
-  vectors.root_mean_square(distances, F64(points.size))
+  Typical {
+    distance: vectors.root_mean_square(distances, F64(points.size)),
+    losses: squares.map(square => unit * (square / F64(points.size)).sqrt()),
+  }
 }
 
 // Deals sorted points into the groups in turn, and returns each one's group. Equal points go

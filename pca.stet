@@ -12,8 +12,10 @@ import ./input
 import ./linear/subspace
 import ./linear/svd
 import ./linear/vectors
+import ./rounding { Rounding }
 import ./selection
 import ./spread
+import ./surprise
 import ./weights
 
 pub type Scaling = columns.Scaling
@@ -62,6 +64,7 @@ pub type Model {
   // Rows are measured without their constant columns, since even a 0 changes how a sum rounds.
   varying: List<Int>,           // The other columns' positions.
   directions: List<List<F64>>,  // Each component's weights in those columns.
+  usual: List<surprise.Usual>,  // What rebuilding usually does to each of them.
 }
   claim every at, column in @columns {
     every earlier in 0..at { @columns[earlier].name != column.name }
@@ -166,7 +169,7 @@ pub fn fit(rows: [List<F64>], names: [Text], share: F64, scaling: Scaling = :cen
       if 3 <= rows.size < 10 * result.columns.count(column => not column.is_constant) {
         max(
           result.typical_distance,
-          holdout.typical_distance(sorted_points(rows, result.columns), result.components.size),
+          holdout.measure(sorted_points(rows, result.columns), result.components.size).distance,
         )
       } else {
         result.typical_distance
@@ -194,11 +197,16 @@ pub fn fit(rows: [List<F64>], names: [Text], share: F64, scaling: Scaling = :cen
   varying = varying_positions(measured)
   directions = components.map(component => varying.map(at => component.weights[at]))
   typical_distance = vectors.length(values[kept..]).hypot(noise) / F64(rows.size).sqrt()
-  baseline_distance = if holdout.is_short(rows.size, varying.size) {
-    max(typical_distance, holdout.typical_distance(sorted_points(rows, measured), kept))
-  } else {
-    typical_distance
+  noise_distance = svd.noise_ratio * vectors.length(values) / F64(rows.size).sqrt()
+  var baseline_distance = typical_distance
+  var losses = surprise.training_losses(singulars[kept..], rows.size, varying.size)
+  if holdout.is_short(rows.size, varying.size) {
+    held_out = holdout.measure(sorted_points(rows, measured), kept)
+    baseline_distance = max(typical_distance, held_out.distance)
+    losses = List.filled_by(varying.size, index => max(losses[index], held_out.losses[index]))
   }
+
+  usual = surprise.usual_of(directions, losses, noise_distance)
 
   Model {
     columns: measured,
@@ -206,9 +214,10 @@ pub fn fit(rows: [List<F64>], names: [Text], share: F64, scaling: Scaling = :cen
     all_shares,
     typical_distance,
     baseline_distance,
-    noise_distance: svd.noise_ratio * vectors.length(values) / F64(rows.size).sqrt(),
+    noise_distance,
     varying,
     directions,
+    usual,
   }
 }
 
@@ -548,8 +557,13 @@ fn Model.rounding_distance(self, row: [F64], point: [F64], lost: [F64]) -> F64 {
     last_digits += (direction[index] * (F64.epsilon() * row[at] / @columns[at].scale)).abs()
   }
 
+  @noise_at(point) + 2.0 * last_digits
+}
+
+// How far noise in the model or in the row could move a point.
+fn Model.noise_at(self, point: [F64]) -> F64 {
   // The point is shrunk first, since its own length may overflow.
-  @noise_distance + vectors.length(point.map(value => svd.noise_ratio * value)) + 2.0 * last_digits
+  @noise_distance + vectors.length(point.map(value => svd.noise_ratio * value))
 }
 
 // Scales what rebuilding lost to a length of 1. Rounding leaves a trace of the components in it,

@@ -55,6 +55,13 @@ pub inline fn add_scaled(edit vector: [F64], other: [F64], factor: F64) {
   for at in 0..vector.size { vector[at] += factor * other[at] }
 }
 
+// Adds the square of `factor` times each of `vector`'s numbers to its total.
+pub fn add_squares(edit totals: [F64], vector: [F64], factor: F64) {
+  require totals.size == vector.size
+
+  for at in 0..totals.size { totals[at] += (factor * vector[at]) * (factor * vector[at]) }
+}
+
 expect length([]) == 0.0
 expect length([3.0, -4.0]) == 5.0
 expect length([3e200, -4e200]).is_near(5e200, 1e185)

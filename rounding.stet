@@ -1,0 +1,39 @@
+// What rounding could explain in one row's losses. NOTES.md has the allowances.
+
+import math
+import ./linear/subspace
+
+pub type Rounding {
+  noise: F64,         // How far noise could have moved the point, in any direction.
+  digits: List<F64>,  // How far its last digits could have moved each value.
+  bounds: List<F64>,  // For each column, no less than what all of those could add to its loss.
+}
+
+pub fn Rounding.new(directions: [List<F64>], noise: F64, take digits: List<F64>) -> Rounding {
+  var bounds = copy digits
+  for direction in directions {
+    along = most_along(direction, digits)
+    for at, weight in direction { bounds[at] += weight.abs() * along }
+  }
+
+  Rounding { noise, digits, bounds }
+}
+
+// Whether rounding could explain a loss of this size in the column at `at`.
+pub fn Rounding.explains(self, directions: [List<F64>], at: Int, freedom: F64, loss: F64) -> Bool {
+  beyond_noise = loss - @noise * freedom.sqrt()
+
+  // These two nearly always decide, which saves a pass over all the weights for each column.
+  if beyond_noise <= freedom * @digits[at] { return true }
+  if beyond_noise > @bounds[at] { return false }
+
+  // A last digit only counts as far as it moves this loss, so a coarse column hides no others.
+  var axis = List.filled(@digits.size, 0.0)
+  axis[at] = 1.0
+  beyond_noise <= most_along(subspace.lost_from(directions, axis), @digits)
+}
+
+// Returns the most that changing each value by its `digits` could add to a weighted sum of them.
+fn most_along(weights: [F64], digits: [F64]) -> F64 {
+  math.sum_of_pairs(weights, digits, (weight, digit) => weight.abs() * digit)
+}

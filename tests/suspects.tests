@@ -1,0 +1,151 @@
+import pca
+import random
+import ./helpers {
+  Height, Percent, Width, expect_near, line_model, names_for, random_table, slab, slab_model,
+  uneven_table,
+}
+
+fn named(model: pca.Model, row: [F64], count: Size = 99) -> List<Text> {
+  model.explain(row, count).suspects.map(suspect => suspect.column)
+}
+
+fn surprises(model: pca.Model, row: [F64]) -> List<F64> {
+  model.explain(row, 99).suspects.map(suspect => suspect.surprise)
+}
+
+test "suspects go by surprise, not by loss, up to the count" {
+  expect named(slab_model(), [0.0, 2.0, 1.0]) == ["z", "y"]
+  expect_near(surprises(slab_model(), [0.0, 2.0, 1.0]), [10.0, 2.0], 1e-13)
+  expect named(slab_model(), [0.0, 2.0, 1.0], 1) == ["z"]
+  expect named(slab_model(), [0.0, 2.0, 1.0], 0).is_empty()
+}
+
+test "surprises that tie go in the table's order" {
+  expect_near(surprises(slab_model(), [0.0, 2.0, 0.2]), [2.0, 2.0], 1e-14)
+  expect named(slab_model(), [0.0, 2.0, each(0.2, 0.20000019)]) == ["y", "z"]
+  expect named(slab_model(), [0.0, 2.0, 0.20000021]) == ["z", "y"]
+  expect named(line_model(), [3.0, 7.0, -3.0]) == ["b", "a", "c"]
+}
+
+test "a row that's rebuilt has no suspects" {
+  expect named(slab_model(), [40.0, 0.0, 0.0]).is_empty()
+  expect named(slab_model(1.0), [0.0, 0.0, 1.0]).is_empty()
+  expect named(line_model(), [10.0, 20.0, -10.0]).is_empty()
+}
+
+// The centered rows' typical length is the root of 17.5. Each column loses 1/3.
+test "where training lost nothing, the usual loss comes from the rows' length and the freedom" {
+  expected = [2.0 / 6.0, 5.0 / 6.0, 5.0 / 6.0].map(
+    freedom => 1.0 / 3.0 / (1e-10 * F64(17.5 * freedom).sqrt())
+  )
+  expect_near(surprises(line_model(), [3.0, 7.0, -3.0]), expected, 1e-4)
+}
+
+// The freedom of x is about the slope's square.
+fn suspects_at_slope(slope: F64) -> List<Text> {
+  rows = List.filled_by(30, at => [1.0, slope].map(factor => factor * F64(at)))
+  named(pca.fit(rows, ["x", "y"], 0.9), [20.0, 20.0 * slope + 1e-8])
+}
+
+test suspects_at_slope {
+  0.0     => []
+  3.16e-5 => ["y"]
+  3.17e-5 => ["x", "y"]
+}
+
+test "a surprise that overflows is refused, if it's in the answer" {
+  expect line_model().score([3.0, 1e300, -3.0]) succeeds
+  expect line_model().explain([3.0, 1e300, -3.0], each(1, 3)) fails :too_large
+  expect line_model().explain([3.0, 1e300, -3.0], 0) succeeds
+}
+
+test "the table's units change no surprise" {
+  unit = each(1e-150, 1e152)
+  rows = slab().first_items(each(12, 40))
+  plain = pca.fit(rows, ["x", "y", "z"], 0.8)
+  model = pca.fit(rows.map(row => row.map(value => unit * value)), ["x", "y", "z"], 0.8)
+  expect_near(surprises(model, [0.0, 2.0 * unit, unit]), surprises(plain, [0.0, 2.0, 1.0]), 1e-12)
+}
+
+// What rebuilding from the first `kept` components loses, in the distance's units.
+fn plain_losses(model: pca.Model, row: [F64], kept: Int) -> List<F64> {
+  var coordinates = model.project(row)
+  for at in kept..coordinates.size { coordinates[at] = 0.0 }
+  rebuilt = model.rebuild(coordinates)
+  List.filled_by(row.size, at => (row[at] - rebuilt[at]).abs() / model.columns[at].scale)
+}
+
+fn plain_held_out_losses(rows: [List<F64>], model: pca.Model) -> List<List<F64>> {
+  width = model.columns.size
+  scaled = rows.map(row => List.filled_by(width, at => row[at] / model.columns[at].scale)).sorted()
+  List.filled_by(scaled.size, held => {
+    others = List.filled_by(scaled.size, at => at).filter(at => at % 3 != held % 3)
+    without = pca.fit(others.map(at => copy scaled[at]), names_for(width), 1.0)
+    plain_losses(without, scaled[held], model.components.size)
+  })
+}
+
+fn typical_at(losses: [List<F64>], at: Int) -> F64 {
+  (losses.sum(lost => lost[at] * lost[at]) / F64(losses.size)).sqrt()
+}
+
+// The tables have 3 to 41 different rows, so some are short and some aren't.
+test "surprises are what rebuilding the training and held-out rows one by one gives" (
+  seed: u32,
+  height: Height,
+  width: Width,
+  percent: Percent,
+  scaling: pca.Scaling,
+) {
+  var rows = random_table(seed, each(height + 2, 3 * height), width)
+  row = rows.remove(0)
+  model = pca.fit(rows, names_for(width), F64(percent) / 100.0, scaling)
+  kept = model.components.size
+  trained = rows.map(other => plain_losses(model, other, kept))
+  held_out = if rows.size < 10 * width { plain_held_out_losses(rows, model) } else { trained }
+  suspects = model.explain(row, width).suspects
+  for at, loss in plain_losses(model, row, kept) {
+    suspect = suspects.first_where(each_one => each_one.column == "c{at}")
+    freedom = 1.0 - model.components.sum(component => component.weights[at].powi(2))
+    expect (suspect is none) == (freedom <= 1e-9)
+    if suspect is some(found) {
+      expected = loss / max(typical_at(trained, at), typical_at(held_out, at))
+      expect found.surprise.is_near(expected, 1e-6 * expected)
+    }
+  }
+}
+
+test "a rebuilt row has no suspects, however far out it is or coarse its last digits are" (
+  seed: u32,
+  height: Height,
+  width: Width,
+  scaling: pca.Scaling,
+) {
+  var rng = random.new(seed)
+  (digits, reach) = (each(1, 30), each(0.0, 1.0, 1e12))
+  offsets = List.filled_by(width, _ => F64(10.0).powi(rng.below(digits)))
+  rows =
+    uneven_table(seed, height, width).map(row => List.filled_by(width, at => row[at] + offsets[at]))
+  model = pca.fit(rows, names_for(width), each(0.5, 0.999, 1.0), scaling)
+  rebuilt = model.rebuild(model.components.map(kept => reach * kept.variance.sqrt() * rng.normal()))
+  expect named(model, rebuilt).is_empty()
+}
+
+// Near 1e12, floats are 0.00012 apart. Its last digit moves the loss in y too.
+test "a large value's last digit makes no suspect in any column, but ten times that does" {
+  rows = List.filled_by(30, at => [1e12, 0.0].map(offset => offset + F64(at)))
+  model = pca.fit(rows, ["x", "y"], 0.9, each(pca.Scaling.all))
+  expect named(model, [1e12 + 0.00036, 0.0]).is_empty()
+  expect named(model, [1e12 + 0.0012, 0.0]) == ["x", "y"]
+}
+
+// The components mix all four columns, but a change in the coarse pair loses nothing in the other.
+test "coarse columns hide no loss in columns that they can't move" {
+  rows = List.filled_by(40, at => {
+    (fine, coarse) = (F64(at), 1e15 + F64(at + 9 * (at % 3)))
+    List.filled_by(4, column => [fine, -fine, coarse, coarse][column])
+  })
+
+  model = pca.fit(rows, ["x", "y", "start", "end"], 1.0, each(pca.Scaling.all))
+  expect named(model, [5.0, -5.000001, 1e15 + 7.0, 1e15 + 7.0]) == ["x", "y"]
+}
