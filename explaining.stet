@@ -6,6 +6,7 @@ part of pca
 pub data Suspect {
   column: Text,
   surprise: F64,  // How many times its usual loss the column loses.
+  expected: F64,  // The value, in its own units, that makes the distance least, given the others.
 }
 
 // What's unusual about one row.
@@ -26,10 +27,20 @@ type Examined {
 // Says how a row departs from the training rows, and names up to `count` suspects.
 pub fn Model.explain(self, row: [F64], count: Size) -> Explanation fails RowProblem {
   Examined { score, reach, surprises } = @examine(row)
-  suspects = surprise.rank(surprises, count)
-    .map(index => Suspect { column: @columns[@varying[index]].name, surprise: surprises[index] })
 
-  if not suspects.all(suspect => suspect.surprise.is_finite()) { fail :too_large }
+  // The distance is least where a column loses nothing, which is where the others rebuild just the
+  // part of its value that it doesn't rebuild itself.
+  from_others = subspace.rebuilt_from_others(@directions, @standardize(row))
+  suspects = surprise.rank(surprises, count).map(index => Suspect {
+    column: @columns[@varying[index]].name,
+    surprise: surprises[index],
+    expected: @columns[@varying[index]].restore(from_others[index] / @usual[index].freedom),
+  })
+
+  if not suspects.all(suspect => suspect.surprise.is_finite() and suspect.expected.is_finite()) {
+    fail :too_large
+  }
+
   Explanation {
     distance: score.distance,
     changed_constants: score.changed_constants,

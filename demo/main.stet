@@ -37,6 +37,12 @@ fn print_reading(model: pca.Model, reading: [F64]) {
   Console.print(
     "Distance:   {score.distance.to_fixed(2)} of {score.limit.to_fixed(2)} allowed, so {verdict}"
   )
+
+  if score.is_poor() and model.explain(reading, 1).suspects is [first] {
+    Console.print(
+      "The first suspect is {first.column}, which should have read {first.expected.to_fixed(2)}"
+    )
+  }
 }
 
 fn main() {

@@ -23,3 +23,23 @@ pub fn lost_from(directions: [List<F64>], point: [F64]) -> List<F64> {
   vectors.add_scaled(edit lost, point, -1.0)
   lost
 }
+
+// Returns each of a point's values as it's rebuilt from the others alone. The others are added up
+// from both ends, since taking a wild value's part away again would take their digits with it.
+pub fn rebuilt_from_others(directions: [List<F64>], point: [F64]) -> List<F64> {
+  var rebuilt = List.filled(point.size, 0.0)
+  for direction in directions {
+    var before = 0.0, after = 0.0
+    for at, weight in direction {
+      rebuilt[at] += weight * before
+      before += weight * point[at]
+    }
+
+    for at, weight in reverse direction {
+      rebuilt[at] += weight * after
+      after += weight * point[at]
+    }
+  }
+
+  rebuilt
+}

@@ -149,3 +149,52 @@ test "coarse columns hide no loss in columns that they can't move" {
   model = pca.fit(rows, ["x", "y", "start", "end"], 1.0, each(pca.Scaling.all))
   expect named(model, [5.0, -5.000001, 1e15 + 7.0, 1e15 + 7.0]) == ["x", "y"]
 }
+
+fn expected_values(model: pca.Model, row: [F64]) -> List<F64> {
+  model.explain(row, 99).suspects.map(suspect => suspect.expected)
+}
+
+test "a suspect's expected value is what the other columns imply" {
+  expect_near(expected_values(slab_model(), [0.0, 2.0, 1.0]), [0.0, 0.0], 1e-14)
+  expect_near(expected_values(line_model(), [3.0, 7.0, -3.0]), [6.0, 3.4, -3.4], 1e-13)
+}
+
+test "a wild reading costs its own expected value no digits" {
+  expect expected_values(line_model(), [3.0, each(-9999.0, 9.9e37, 1e290), -3.0])[0]
+    .is_near(6.0, 1e-13)
+}
+
+test "an expected value that overflows is refused, if it's in the answer" {
+  rows = List.filled_by(30, at => [1.0, 1e300].map(unit => unit * F64(at)))
+  model = pca.fit(rows, ["small", "large"], 0.9, :unit_variance)
+  expect named(model, [1e10, 0.0], 1) == ["small"]
+  expect model.explain([1e10, 0.0], 2) fails :too_large
+}
+
+// The squared distance is a parabola in one value, so it's least halfway between equal heights.
+test "the expected value makes the distance least" (
+  seed: u32,
+  height: Height,
+  width: Width,
+  percent: Percent,
+  scaling: pca.Scaling,
+) {
+  var rows = random_table(seed, height + 1, width).map(row => [7.0] + row)
+  row = rows.remove(0)
+  names = names_for(width + 1)
+  model = pca.fit(rows, names, F64(percent) / 100.0, scaling)
+  for suspect in model.explain(row, width).suspects {
+    at = names.find(suspect.column) else panic("a suspect is a column")
+    distances = [-1.0, 0.0, 1.0].map(side => {
+      var moved = copy row
+      moved[at] = suspect.expected + side * (suspect.expected - row[at])
+      model.score(moved).distance
+    })
+
+    expect distances[1] <= distances[0] and distances[2].is_near(distances[0], 1e-6 * distances[0])
+
+    var mended = copy row
+    mended[at] = suspect.expected
+    expect not named(model, mended).has(suspect.column)
+  }
+}
