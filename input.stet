@@ -15,6 +15,13 @@ pub type TableProblem =
   | share_out_of_range
   | spread_out_of_range
 
+// Why a watch was refused. Rows count from 0.
+pub type WatchProblem =
+  | rate_out_of_range(one_in: Int)
+  | too_few_rows(needed: i128, found: Int)  // The rarest rates take more rows than an Int counts.
+  | bad_row(row: Int, problem: RowProblem)
+  | changed_constants(row: Int, columns: List<Text>)
+
 RowProblem is Shown {
   fn text(self) -> Text {
     match self {
@@ -36,6 +43,20 @@ TableProblem is Shown {
       :bad_row(row, problem) => "row {row}: {problem}"
       :share_out_of_range => "the share to preserve has to be above 0 and at most 1"
       :spread_out_of_range => "the table's spread is too large or too small for 64-bit floats"
+    }
+  }
+}
+
+WatchProblem is Shown {
+  fn text(self) -> Text {
+    match self {
+      :rate_out_of_range(one_in) =>
+        "the rate of false alarms has to be one in 2 or more, but it's one in {one_in}"
+      :too_few_rows(needed, found) =>
+        "that rate of false alarms takes at least {needed} good rows, but the table has {found}"
+      :bad_row(row, problem) => "row {row}: {problem}"
+      :changed_constants(row, columns) =>
+        "row {row}: changes what was constant in {columns.map(name => "\"{name}\"").join(", ")}"
     }
   }
 }

@@ -2,7 +2,7 @@
 
 pub module
 
-part explaining
+part explaining, watching
 
 import math
 import ./columns
@@ -12,6 +12,7 @@ import ./input
 import ./linear/subspace
 import ./linear/svd
 import ./linear/vectors
+import ./rate
 import ./rounding { Rounding }
 import ./selection
 import ./spread
@@ -22,6 +23,7 @@ pub type Scaling = columns.Scaling
 pub type Column = columns.Column
 pub type RowProblem = input.RowProblem
 pub type TableProblem = input.TableProblem
+pub type WatchProblem = input.WatchProblem
 
 // One direction in which the table varies.
 pub data Component {

@@ -49,6 +49,12 @@ pub fn slab() -> List<List<F64>> {
 
 pub fn slab_model(share: F64 = 0.95) -> pca.Model { pca.fit(slab(), ["x", "y", "z"], share) }
 
+pub fn slab_good_rows() -> List<List<F64>> {
+  var rows = List<List<F64>>()
+  for i in 1..=11 { rows.push([2.0 * F64(i), 3.0 - F64(i) / 4.0, 0.1]) }
+  rows
+}
+
 // The six rows (x, 2x, -x), whose relation is exact.
 pub fn line() -> List<List<F64>> {
   List.filled_by(6, at => [1.0, 2.0, -1.0].map(slope => slope * F64(at + 1)))
