@@ -19,14 +19,16 @@ pub data Explanation {
 
 // All that's measured of one row.
 type Examined {
-  score: Score,
+  score: Score,  // For a tolerance of 0, so its limit is just the allowance for rounding.
+  coordinates: List<F64>,
   reach: F64,
   surprises: List<F64>,  // One for each varying column. It's infinite if it overflows.
+  rounding: Rounding,
 }
 
 // Says how a row departs from the training rows, and names up to `count` suspects.
 pub fn Model.explain(self, row: [F64], count: Size) -> Explanation fails RowProblem {
-  Examined { score, reach, surprises } = @examine(row)
+  Examined { score, reach, surprises, .. } = @examine(row)
 
   // The distance is least where a column loses nothing, which is where the others rebuild just the
   // part of its value that it doesn't rebuild itself.
@@ -50,9 +52,10 @@ pub fn Model.explain(self, row: [F64], count: Size) -> Explanation fails RowProb
 }
 
 fn Model.examine(self, row: [F64]) -> Examined fails RowProblem {
-  score = @score(row)
+  score = @score(row, 0.0)
   point = @standardize(row)
-  reach = @reach_of(subspace.coordinates_of(@directions, point))
+  coordinates = subspace.coordinates_of(@directions, point)
+  reach = @reach_of(coordinates)
   if not reach.is_finite() { fail :too_large }
 
   // Rounding leaves a trace of the components in what's lost, which could outweigh the loss in a
@@ -66,7 +69,7 @@ fn Model.examine(self, row: [F64]) -> Examined fails RowProblem {
     loss / usual.loss
   })
 
-  Examined { score, reach, surprises }
+  Examined { score, coordinates, reach, surprises, rounding }
 }
 
 fn Model.reach_of(self, coordinates: [F64]) -> F64 {

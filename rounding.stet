@@ -1,7 +1,12 @@
-// What rounding could explain in one row's losses. NOTES.md has the allowances.
+// What rounding could explain in one row's losses and coordinates. NOTES.md has the allowances.
 
 import math
 import ./linear/subspace
+import ./linear/svd
+
+// The part of a row's noise that the arithmetic could put into a coordinate. All of it would hide a
+// standard deviation or more along the narrowest components.
+const arithmetic_part = 1e-3
 
 pub type Rounding {
   noise: F64,         // How far noise could have moved the point, in any direction.
@@ -31,6 +36,15 @@ pub fn Rounding.explains(self, directions: [List<F64>], at: Int, freedom: F64, l
   var axis = List.filled(@digits.size, 0.0)
   axis[at] = 1.0
   beyond_noise <= most_along(subspace.lost_from(directions, axis), @digits)
+}
+
+// Returns the least size that a coordinate could have without rounding, given its component's
+// direction and standard deviation.
+pub fn Rounding.least_size(self, coordinate: F64, direction: [F64], deviation: F64) -> F64 {
+  allowance = svd.noise_ratio * (coordinate.abs() + deviation)
+    + arithmetic_part * @noise
+    + most_along(direction, @digits)
+  max(coordinate.abs() - allowance, 0.0)
 }
 
 // Returns the most that changing each value by its `digits` could add to a weighted sum of them.

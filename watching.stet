@@ -2,11 +2,20 @@
 
 part of pca
 
+pub type Measure = distance | reach | surprise
+
 // A row's three measures, or a watch's limits for them.
 pub data Measures {
   distance: F64,
   reach: F64,
   surprise: F64,  // The largest of any column, or 0 if there's none.
+}
+
+// What a watch makes of one row.
+pub data Verdict {
+  measures: Measures,
+  over: List<Measure>,  // Those that are over their limits by more than rounding could explain.
+  changed_constants: List<Text>,  // As in a score.
 }
 
 // A model, and the limits that good rows seldom go over. It never changes afterward.
@@ -31,6 +40,65 @@ pub fn Model.watch(self, good_rows: [List<F64>], one_in: Int) -> Watch fails Wat
   }
 
   Watch { model: self, limits }
+}
+
+// Measures a row, and compares it with the limits.
+pub fn Watch.check(self, row: [F64]) -> Verdict fails RowProblem {
+  examined = @model.examine_to_watch(row)
+  Verdict {
+    measures: examined.measures(),
+    over: Measure.all.filter(measure => @model.is_over(examined, measure, @limits.of(measure))),
+    changed_constants: examined.score.changed_constants,
+  }
+}
+
+// Whether the row raises an alarm.
+pub fn Verdict.is_alarm(self) -> Bool { not @over.is_empty() or not @changed_constants.is_empty() }
+
+// Returns the positions of the rows that raise an alarm, in order. It only fails with `:bad_row`.
+pub fn Watch.alarming_rows(self, rows: [List<F64>]) -> List<Int> fails TableProblem {
+  var positions = List<Int>()
+  for at, row in rows {
+    verdict = @check(row) catch problem { fail :bad_row(at, problem) }
+    if verdict.is_alarm() { positions.push(at) }
+  }
+
+  positions
+}
+
+pub fn Measures.of(self, measure: Measure) -> F64 {
+  match measure {
+    :distance => @distance
+    :reach => @reach
+    :surprise => @surprise
+  }
+}
+
+// Whether a measure is over a limit by more than rounding could explain. The allowances come from
+// the row alone, so that a far good row can't blind the watch.
+fn Model.is_over(self, examined: Examined, measure: Measure, limit: F64) -> Bool {
+  examined.measures().of(measure) > limit and match measure {
+    :distance => examined.score.distance - examined.score.limit > limit
+    :reach => @least_reach(examined) > limit
+    :surprise => List
+      .filled_by(@usual.size, index => index)
+      .any(index => @is_too_surprising(examined, index, limit))
+  }
+}
+
+fn Model.least_reach(self, examined: Examined) -> F64 {
+  @reach_of(List.filled_by(@components.size, at => {
+    deviation = @components[at].variance.sqrt()
+    examined.rounding.least_size(examined.coordinates[at], @directions[at], deviation)
+  }))
+}
+
+fn Model.is_too_surprising(self, examined: Examined, index: Int, limit: F64) -> Bool {
+  usual = @usual[index]
+  excess = (examined.surprises[index] - limit) * usual.loss
+
+  // Rounding may explain half of it in this row, and half in a good row whose loss counted as 0.
+  not examined.rounding.explains(@directions, index, usual.freedom, 0.5 * excess)
 }
 
 // Examines a row whose largest surprise is needed, and so mustn't overflow.

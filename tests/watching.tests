@@ -52,3 +52,69 @@ test "the first good row that changes a constant or can't be measured is named" 
   expect fixed_model().watch(rows, 2) fails :bad_row(1, :wrong_size(4, 1))
   expect line_model().watch(line() + [[3.0, 1e300, -3.0]], 2) fails :bad_row(6, :too_large)
 }
+
+fn over_on_the_slab(row: [F64]) -> List<pca.Measure> {
+  slab_model().watch(slab_good_rows(), 2).check(row).over
+}
+
+test over_on_the_slab {
+  [-20.0, -2.5, 0.0] => []  // Its reach and its surprise are exactly at their limits.
+  [20.001, 0.0, 0.0] => [:reach]
+  [0.0, 0.0, 0.26]   => [:surprise]
+  [0.0, 2.5, 0.2]    => [:distance]
+  [30.0, 9.0, 0.0]   => [:distance, :reach, :surprise]
+}
+
+test "a verdict has the row's measures, and is an alarm if one is over" {
+  watch = slab_model().watch(slab_good_rows(), 2)
+  expect_near(listed(watch.check([40.0, 2.0, 1.0]).measures), [2.2361, 2.9772, 10.0], 5e-5)
+  expect watch.check([0.0, 0.0, 0.26]).is_alarm() and not watch.check([-20.0, -2.5, 0.0]).is_alarm()
+}
+
+test "the alarming rows are listed in order" {
+  expect slab_model().watch(slab_good_rows(), 2).alarming_rows(slab_good_rows()) == [0, 10]
+  expect slab_model().watch(slab_good_rows(), 4).alarming_rows(slab_good_rows()).is_empty()
+}
+
+test "a row that's rebuilt whole can raise an alarm by its reach" {
+  model = slab_model(1.0)
+  watch = model.watch(slab_good_rows(), 2)
+  verdict = watch.check([0.0, 0.0, 1.0])
+  expect not model.score([0.0, 0.0, 1.0]).is_poor()
+  expect verdict.is_alarm() and verdict.over == [:reach]
+  expect verdict.measures.reach.is_near(9.8742, 5e-5)
+  expect not watch.check([0.0, 1.0, 0.1]).is_alarm()
+}
+
+test "a changed constant raises an alarm by itself" {
+  verdict = fixed_model().watch(with_fives(slab_good_rows()), 2).check([0.0, 0.0, 0.0, 6.0])
+  expect verdict.is_alarm() and verdict.changed_constants == ["fixed"] and verdict.over.is_empty()
+  expect fixed_model().explain([0.0, 0.0, 0.0, 6.0], 4).suspects.is_empty()
+}
+
+test "a model with no components is watched by its constants alone" {
+  rows = List.filled(5, List.filled(2, 1.0))
+  watch = pca.fit(rows, ["a", "b"], 0.9).watch(rows, 2)
+  expect listed(watch.limits) == [0.0, 0.0, 0.0]
+  expect watch.alarming_rows([[1.0, 1.0], [1.0, 3.0]]) == [1]
+}
+
+fn over_on_the_line(row: [F64]) -> List<pca.Measure> {
+  line_model().watch(line()[..5], 2).check(row).over
+}
+
+test over_on_the_line {
+  [2.7, 5.4, -2.7]    => []
+  [3.0, 6.001, -3.0]  => [:distance, :surprise]
+  [1e12, 2e12, -1e12] => [:reach]
+}
+
+test "a row that can't be measured is refused, and not passed as good" {
+  watch = line_model().watch(line(), 2)
+  expect watch.check([1.0]) fails :wrong_size(3, 1)
+  expect watch.check([3.0, 1e300, -3.0]) fails :too_large
+  expect watch.alarming_rows([[1.0, 2.0, -1.0], [1.0, F64.infinity(), 0.0], [1.0]]) fails :bad_row(
+    1,
+    :not_finite(1),
+  )
+}
