@@ -189,3 +189,34 @@ test "an awkward model and any tolerance give a finite limit, or the row is too 
 
   expect score.limit.is_finite() and score.limit >= 0.0
 }
+
+test "an awkward model explains and watches any row with finite numbers, or the row is too large" (
+  seed: u32,
+  height: Height,
+  width: Width,
+  scaling: pca.Scaling,
+) {
+  var rng = random.new(seed)
+  pool = rng.sample(awkward, rng.between(2, 4))
+  rows = List.filled_by(height, _ => List.filled_by(width, _ => pool[rng.below(pool.size)]))
+  model = pca.fit(rows, names_for(width), each(0.7, 1.0), scaling) catch :spread_out_of_range {
+    return
+  }
+
+  watch = model.watch(rows + rows + rows, 2)
+  expect pca.Measure.all.all(measure => watch.limits.of(measure).is_finite())
+  expect 2 * watch.alarming_rows(rows).size <= height
+
+  row = List.filled_by(width, _ => awkward[rng.below(awkward.size)])
+  (explanation, verdict) = (model.explain(row, width), watch.check(row)) catch problem {
+    expect problem == :too_large
+    expect (row + pool).any(value => value != 0.0 and not (1e-140 < value.abs() < 1e140))
+    return
+  }
+
+  expect pca.Measure.all.all(measure => verdict.measures.of(measure).is_finite())
+  expect explanation.reach == verdict.measures.reach
+  for suspect in explanation.suspects {
+    expect 0.0 < suspect.surprise <= verdict.measures.surprise and suspect.expected.is_finite()
+  }
+}

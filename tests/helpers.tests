@@ -61,3 +61,25 @@ pub fn line() -> List<List<F64>> {
 }
 
 pub fn line_model() -> pca.Model { pca.fit(line(), ["a", "b", "c"], 0.95) }
+
+// Each column is a fixed mix of three hidden factors, plus its own noise.
+pub type Source { mixes: List<List<F64>>, rng: random.Rng }
+
+pub fn Source.new(seed: u32, width: Int) -> Source {
+  var rng = random.new(seed)
+  mixes = List.filled_by(width, _ => List.filled_by(3, _ => rng.normal()))
+  Source { mixes, rng }
+}
+
+pub fn Source.draw(
+  edit self,
+  height: Int,
+  noise: F64 = 1.0,
+  first: F64? = none,
+) -> List<List<F64>> {
+  List.filled_by(height, _ => {
+    var factors = List.filled_by(3, _ => @rng.normal())
+    if first is some(factor) { factors[0] = factor }
+    @mixes.map(mix => dot(mix, factors) + noise * @rng.normal())
+  })
+}

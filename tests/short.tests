@@ -1,22 +1,6 @@
 import pca
 import random
-import ./helpers { Height, Percent, Width, dot, names_for, random_table }
-
-// Each column is a fixed mix of three hidden factors, plus its own noise.
-type Source { mixes: List<List<F64>>, rng: random.Rng }
-
-fn Source.new(seed: u32, width: Int) -> Source {
-  var rng = random.new(seed)
-  mixes = List.filled_by(width, _ => List.filled_by(3, _ => rng.normal()))
-  Source { mixes, rng }
-}
-
-fn Source.draw(edit self, height: Int, noise: F64 = 1.0) -> List<List<F64>> {
-  List.filled_by(height, _ => {
-    factors = List.filled_by(3, _ => @rng.normal())
-    @mixes.map(mix => dot(mix, factors) + noise * @rng.normal())
-  })
-}
+import ./helpers { Height, Percent, Source, Width, names_for, random_table }
 
 fn expect_good_verdicts(model: pca.Model, edit source: Source) {
   expect model.poor_rows(source.draw(200)).size <= 4
