@@ -30,7 +30,28 @@ fn time_table(height: Int, width: Int) -> Bool {
 
   // These agree only if the directions and their variances are both right.
   measured = (math.dot(distances, distances) / F64(height)).sqrt()
-  model.components.size == factor_count and measured.is_near(model.typical_distance, 1e-10)
+  model.components.size == factor_count
+    and measured.is_near(model.typical_distance, 1e-10)
+    and time_watch(model, rows)
+}
+
+// Returns whether the watch keeps its rate on its own rows, and a broken column gets the blame.
+fn time_watch(model: pca.Model, rows: [List<F64>]) -> Bool {
+  var broken = copy rows[0]
+  broken[7] += 50.0
+  start = Clock.monotonic()
+  watch = model.watch(rows, 3)
+  made = Clock.monotonic()
+  alarms = watch.alarming_rows(rows)
+  checked = Clock.monotonic()
+  suspects = model.explain(broken, broken.size).suspects
+  Console.print("  watch made in {made - start}, checked in {checked - made}")
+  Console.print("  {suspects.size} suspects ranked in {Clock.monotonic() - checked}")
+
+  3 * alarms.size <= rows.size
+    and watch.check(broken).is_alarm()
+    and suspects[0].column == "c7"
+    and suspects[0].expected.is_near(rows[0][7], 1.0)
 }
 
 fn main() -> u8 {

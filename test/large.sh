@@ -1,5 +1,6 @@
 #!/bin/sh
-# Fits a tall, a square and a wide table with optimized code. The benchmark checks each answer.
+# Fits and watches a tall, a square and a wide table with optimized code. The benchmark checks each
+# answer.
 set -e
 
 folder=$(mktemp -d)
