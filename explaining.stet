@@ -65,8 +65,14 @@ fn Model.examine(self, row: [F64]) -> Examined fails RowProblem {
   rounding = Rounding.new(@directions, @noise_at(point), digits)
   surprises = List.filled_by(@varying.size, index => {
     (usual, loss) = (@usual[index], lost[index].abs())
-    if usual.is_whole() or rounding.explains(@directions, index, usual.freedom, loss) { return 0.0 }
-    loss / usual.loss
+    is_suspect = not usual.is_whole()
+      and rounding.allowance_passes(
+        @directions,
+        index,
+        usual.freedom,
+        allowance => loss > allowance,
+      )
+    if is_suspect { loss / usual.loss } else { 0.0 }
   })
 
   Examined { score, coordinates, reach, surprises, rounding }

@@ -24,18 +24,26 @@ pub fn Rounding.new(directions: [List<F64>], noise: F64, take digits: List<F64>)
   Rounding { noise, digits, bounds }
 }
 
-// Whether rounding could explain a loss of this size in the column at `at`.
-pub fn Rounding.explains(self, directions: [List<F64>], at: Int, freedom: F64, loss: F64) -> Bool {
-  beyond_noise = loss - @noise * freedom.sqrt()
+// Whether the allowance for the loss in the column at `at` passes a test of being small enough.
+pub fn Rounding.allowance_passes(
+  self,
+  directions: [List<F64>],
+  at: Int,
+  freedom: F64,
+  is_small_enough: fn(F64) -> Bool,
+) -> Bool {
+  noise = @noise * freedom.sqrt()
 
-  // These two nearly always decide, which saves a pass over all the weights for each column.
-  if beyond_noise <= freedom * @digits[at] { return true }
-  if beyond_noise > @bounds[at] { return false }
+  // Its bounds nearly always decide, which saves a pass over all the weights for each column.
+  if not is_small_enough(noise + freedom * @digits[at]) { return false }
+  is_small_enough(noise + @bounds[at]) or is_small_enough(noise + @most_lost(directions, at))
+}
 
-  // A last digit only counts as far as it moves this loss, so a coarse column hides no others.
+// A last digit only counts as far as it moves this column's loss, so a coarse one hides no others.
+fn Rounding.most_lost(self, directions: [List<F64>], at: Int) -> F64 {
   var axis = List.filled(@digits.size, 0.0)
   axis[at] = 1.0
-  beyond_noise <= most_along(subspace.lost_from(directions, axis), @digits)
+  most_along(subspace.lost_from(directions, axis), @digits)
 }
 
 // Returns the least size that a coordinate could have without rounding, given its component's

@@ -95,10 +95,11 @@ fn Model.least_reach(self, examined: Examined) -> F64 {
 
 fn Model.is_too_surprising(self, examined: Examined, index: Int, limit: F64) -> Bool {
   usual = @usual[index]
-  excess = (examined.surprises[index] - limit) * usual.loss
 
-  // Rounding may explain half of it in this row, and half in a good row whose loss counted as 0.
-  not examined.rounding.explains(@directions, index, usual.freedom, 0.5 * excess)
+  // It's allowed once for this row, and once for a good row whose loss counted as 0.
+  examined.rounding.allowance_passes(@directions, index, usual.freedom, allowance => {
+    examined.surprises[index] - 2.0 * allowance / usual.loss > limit
+  })
 }
 
 // Examines a row whose largest surprise is needed, and so mustn't overflow.
