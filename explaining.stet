@@ -28,6 +28,28 @@ type Examined {
 
 // Says how a row departs from the training rows, and names up to `count` suspects.
 pub fn Model.explain(self, row: [F64], count: Size) -> Explanation fails RowProblem {
+  claim if input.is_row(row, @columns.size) { succeeds or fails :too_large } else { fails }
+  claim if succeeds {
+    @score(row, 0.0) returns score
+      and result.distance == score.distance
+      and result.changed_constants == score.changed_constants
+  }
+
+  claim if succeeds {
+    result.reach.is_finite() and every suspect in result.suspects {
+      suspect.surprise.is_finite() and suspect.expected.is_finite()
+    }
+  }
+
+  // The suspects are the varying columns that `rank` picks, each with its own surprise.
+  claim if succeeds and @examine(row) returns examined {
+    spec ranked = surprise.rank(examined.surprises, count)
+    result.suspects.size == ranked.size and every place, suspect in result.suspects {
+      suspect.column == @columns[@varying[ranked[place]]].name
+        and suspect.surprise == examined.surprises[ranked[place]]
+    }
+  }
+
   Examined { score, reach, surprises, .. } = @examine(row)
 
   // The distance is least where a column loses nothing, which is where the others rebuild just the
@@ -52,6 +74,15 @@ pub fn Model.explain(self, row: [F64], count: Size) -> Explanation fails RowProb
 }
 
 fn Model.examine(self, row: [F64]) -> Examined fails RowProblem {
+  claim if input.is_row(row, @columns.size) { succeeds or fails :too_large } else { fails }
+  claim if succeeds {
+    @score(row, 0.0) returns score and identical(result.score, score)
+  }
+
+  claim if succeeds {
+    result.reach.is_finite() and result.surprises.size == @varying.size
+  }
+
   score = @score(row, 0.0)
   point = @standardize(row)
   coordinates = subspace.coordinates_of(@directions, point)

@@ -2,7 +2,7 @@
 
 pub module
 
-part explaining, watching
+part explaining, watching, watch_laws
 
 import math
 import ./columns

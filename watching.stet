@@ -24,15 +24,25 @@ pub type Watch { model: Model, pub readonly limits: Measures }
 // Makes a watch that raises about one false alarm in `one_in` good rows, or fewer. That holds if
 // `good_rows` weren't used in training, and are like those to come.
 pub fn Model.watch(self, good_rows: [List<F64>], one_in: Int) -> Watch fails WatchProblem {
-  place = rate.place_of_limit(good_rows.size, one_in)
-  var measured = List<Measures>()
-  for at, row in good_rows {
-    examined = @examine_to_watch(row) catch problem { fail :bad_row(at, problem) }
-    changed = examined.score.changed_constants
-    if not changed.is_empty() { fail :changed_constants(at, changed) }
-    measured.push(examined.measures())
+  spec has_enough = one_in >= 2 and good_rows.size >= 3 * one_in - 1
+  claim succeeds == (has_enough and @measure_good_rows(good_rows) returns _)
+  claim if one_in < 2 { fails :rate_out_of_range(_) }
+  claim if one_in >= 2 and not has_enough {
+    fails :too_few_rows(needed, _) and needed == 3 * one_in - 1
   }
 
+  claim if succeeds { identical(result.model, self) }
+
+  // Each limit is the k-th largest of the good rows' values.
+  spec k = (good_rows.size + 1) / (3 * max(one_in, 2))
+  claim if succeeds and @measure_good_rows(good_rows) returns measured {
+    rate.is_largest_at(result.limits.distance, measured.map(measures => measures.distance), k)
+      and rate.is_largest_at(result.limits.reach, measured.map(measures => measures.reach), k)
+      and rate.is_largest_at(result.limits.surprise, measured.map(measures => measures.surprise), k)
+  }
+
+  place = rate.place_of_limit(good_rows.size, one_in)
+  measured = @measure_good_rows(good_rows)
   limits = Measures {
     distance: rate.largest_at(measured.map(measures => measures.distance), place),
     reach: rate.largest_at(measured.map(measures => measures.reach), place),
@@ -42,8 +52,56 @@ pub fn Model.watch(self, good_rows: [List<F64>], one_in: Int) -> Watch fails Wat
   Watch { model: self, limits }
 }
 
+fn Model.measure_good_rows(self, rows: [List<F64>]) -> List<Measures> fails WatchProblem {
+  claim succeeds == every row in rows {
+    @examine_to_watch(row) returns examined and examined.score.changed_constants.is_empty()
+  }
+
+  claim if succeeds {
+    result.size == rows.size and every at, row in rows {
+      @examine_to_watch(row) returns examined and identical(result[at], examined.measures())
+    }
+  }
+
+  claim if succeeds {
+    every measures in result { measures.are_finite() }
+  }
+
+  var measured = List<Measures>()
+  for at, row in rows {
+    examined = @examine_to_watch(row) catch problem { fail :bad_row(at, problem) }
+    changed = examined.score.changed_constants
+    if not changed.is_empty() { fail :changed_constants(at, changed) }
+    measured.push(examined.measures())
+  }
+
+  measured
+}
+
 // Measures a row, and compares it with the limits.
 pub fn Watch.check(self, row: [F64]) -> Verdict fails RowProblem {
+  claim if input.is_row(row, @model.columns.size) { succeeds or fails :too_large } else { fails }
+  claim succeeds == (@model.examine_to_watch(row) returns _)
+  claim if succeeds { result.measures.are_finite() }
+  claim if succeeds {
+    @model.score(row, 0.0) returns score
+      and result.measures.distance == score.distance
+      and result.changed_constants == score.changed_constants
+  }
+
+  // A measure that's within its limit is never over.
+  claim if succeeds {
+    every measure in result.over { result.measures.of(measure) > @limits.of(measure) }
+  }
+
+  claim if succeeds and @model.examine_to_watch(row) returns examined {
+    result.is_alarm()
+      == (not examined.score.changed_constants.is_empty()
+        or @model.is_over(examined, :distance, @limits.distance)
+        or @model.is_over(examined, :reach, @limits.reach)
+        or @model.is_over(examined, :surprise, @limits.surprise))
+  }
+
   examined = @model.examine_to_watch(row)
   Verdict {
     measures: examined.measures(),
@@ -57,6 +115,25 @@ pub fn Verdict.is_alarm(self) -> Bool { not @over.is_empty() or not @changed_con
 
 // Returns the positions of the rows that raise an alarm, in order. It only fails with `:bad_row`.
 pub fn Watch.alarming_rows(self, rows: [List<F64>]) -> List<Int> fails TableProblem {
+  claim succeeds == every row in rows { @check(row) returns _ }
+  claim if fails {
+    fails :bad_row(at, _) and 0 <= at < rows.size and not (@check(rows[at]) returns _)
+  }
+
+  // A row is listed exactly when it raises an alarm.
+  claim if succeeds {
+    every at, row in rows {
+      if @check(row) returns verdict { result.has(at) == verdict.is_alarm() }
+    }
+  }
+
+  // Nothing else is listed, and nothing twice.
+  claim if succeeds {
+    every i, at in result {
+      0 <= at < rows.size and every j in 0..i { result[j] < at }
+    }
+  }
+
   var positions = List<Int>()
   for at, row in rows {
     verdict = @check(row) catch problem { fail :bad_row(at, problem) }
@@ -72,6 +149,10 @@ pub fn Measures.of(self, measure: Measure) -> F64 {
     :reach => @reach
     :surprise => @surprise
   }
+}
+
+spec fn Measures.are_finite(self) -> Bool {
+  @distance.is_finite() and @reach.is_finite() and @surprise.is_finite()
 }
 
 // Whether a measure is over a limit by more than rounding could explain. The allowances come from
@@ -104,6 +185,13 @@ fn Model.is_too_surprising(self, examined: Examined, index: Int, limit: F64) -> 
 
 // Examines a row whose largest surprise is needed, and so mustn't overflow.
 fn Model.examine_to_watch(self, row: [F64]) -> Examined fails RowProblem {
+  claim if input.is_row(row, @columns.size) { succeeds or fails :too_large } else { fails }
+  claim if succeeds {
+    @score(row, 0.0) returns score and identical(result.score, score)
+  }
+
+  claim if succeeds { result.measures().are_finite() }
+
   examined = @examine(row)
   if not examined.measures().surprise.is_finite() { fail :too_large }
   examined
