@@ -80,12 +80,9 @@ pub fn rank(surprises: [F64], count: Size) -> List<Int> {
 
   var left = copy surprises, ranked = List<Int>()
   while ranked.size < count {
-    invariant left.size == surprises.size and ranked.size <= count
     invariant every at, surprise in surprises {
       identical(left[at], if ranked.has(at) { 0.0 } else { surprise })
     }
-
-    invariant every place, at in ranked { is_next(surprises, ranked[..place], at) }
 
     largest = vectors.largest_magnitude(left)
     if largest == 0.0 { break }

@@ -17,6 +17,8 @@ pub proof fn few_good_rows_alarm(model: Model, good_rows: [List<F64>], one_in: I
     }
 
     few_are_above(alarming, measured, watch.limits)
+
+    // Fewer than k rows are above each of the three limits.
     k = (good_rows.size + 1) / (3 * one_in)
     prove alarming.size <= 3 * (k - 1)
     scaling_keeps_order(alarming.size, 3 * (k - 1), one_in)
@@ -70,6 +72,8 @@ pub proof fn rarer_adds_no_alarm(
       and model.examine_to_watch(row) returns examined {
     (k, fewer) = ((good_rows.size + 1) / (3 * one_in), (good_rows.size + 1) / (3 * larger))
     (low, high) = (often.limits, seldom.limits)
+
+    // Each limit can only rise, and what's over a limit is over any lower one.
     rate.place_rises(good_rows.size, one_in, larger)
     rate.limit_rises(
       measured.map(measures => measures.distance),
