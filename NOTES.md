@@ -1,7 +1,7 @@
 # Notes
 
 ## Open questions about the spec
-- **Does "rounding alone" include the training rows' own last digits, magnified by a far row?** We take it as scoring does: the directions are estimates, and the allowances cover an error of 1e-10 in them. Columns that are over a million times as large as their spread can give a larger one. A row that's many standard deviations out along their true relation may then have suspects.
+None.
 
 ## Rules that must always hold
 1. The components are the perpendicular directions in which my table spreads most, widest first.
@@ -41,9 +41,10 @@
   - for a short table, the same for its held-out rows;
   - 1e-10 of a centered training row's typical length, times the root of the column's freedom.
 - Each suspect is the first in the table, of those not yet named, whose surprise is at least 0.999999 of the largest that's left.
-- The allowances for rounding have two ingredients, in the distance's units. A row's *noise* is 1e-10 of a centered training row's typical length, plus 1e-10 of the centered row's. Its *last digits* are the most that changing each value by 4.4e-16 of itself could do.
+- The allowances for rounding have two ingredients, in the distance's units. A row's *noise* is 1e-10 of a centered training row's typical length, plus 1e-10 of the centered row's. Its *last digits* are a change in each value of 4.4e-16 of itself.
+  - The training rows' last digits tilt each component, by 2.2e-16 of a column's mean over the component's standard deviation, up to a thousandth. Multiply each coordinate by that tilt, and take the length of those. Where that's more than the value's own change, it takes its place, except for reach.
   - A loss counts as 0 if it's within the noise times the root of the column's freedom, plus what the last digits could add to that loss.
-  - A row is over in distance if it's still over once the allowance of a score's limit is taken off.
+  - A row is over in distance if it's still over once the noise is taken off, and what the last digits could add in the direction that it's off.
   - It's over in surprise if some column still is once twice its allowance is taken off its loss. That's once for this row, and once for a good row whose loss counted as 0.
   - It's over in reach if it still is once each coordinate is moved toward 0 by 1e-10 of itself and of its component's standard deviation, a thousandth of the noise, and what the last digits could add to it.
 - A row that's `too_large` to score is too large to explain or check, and so is one whose reach overflows. An explanation is also refused if the surprise or the expected value of a suspect that it lists overflows, or that value does while it's centered and scaled. So a count of 0 may succeed where 1 doesn't. A watch refuses a row whose largest surprise overflows.

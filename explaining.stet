@@ -2,6 +2,10 @@
 
 part of pca
 
+// The most that rounding is taken to tilt a component. One that's nothing but last digits may point
+// anywhere, and would otherwise excuse any loss.
+const max_tilt = 1e-3
+
 // A column in which a row is further from its rebuilt self than rounding could explain.
 pub data Suspect {
   column: Text,
@@ -19,7 +23,8 @@ pub data Explanation {
 
 // All that's measured of one row.
 type Examined {
-  score: Score,  // For a tolerance of 0, so its limit is just the allowance for rounding.
+  score: Score,
+  lost: List<F64>,
   coordinates: List<F64>,
   reach: F64,
   surprises: List<F64>,  // One for each varying column. It's infinite if it overflows.
@@ -30,7 +35,7 @@ type Examined {
 pub fn Model.explain(self, row: [F64], count: Size) -> Explanation fails RowProblem {
   claim if input.is_row(row, @columns.size) { succeeds or fails :too_large } else { fails }
   claim if succeeds {
-    @score(row, 0.0) returns score
+    @score(row) returns score
       and result.distance == score.distance
       and result.changed_constants == score.changed_constants
   }
@@ -75,15 +80,13 @@ pub fn Model.explain(self, row: [F64], count: Size) -> Explanation fails RowProb
 
 fn Model.examine(self, row: [F64]) -> Examined fails RowProblem {
   claim if input.is_row(row, @columns.size) { succeeds or fails :too_large } else { fails }
-  claim if succeeds {
-    @score(row, 0.0) returns score and identical(result.score, score)
-  }
+  claim if succeeds { @score(row) returns score and identical(result.score, score) }
 
   claim if succeeds {
     result.reach.is_finite() and result.surprises.size == @varying.size
   }
 
-  score = @score(row, 0.0)
+  score = @score(row)
   point = @standardize(row)
   coordinates = subspace.coordinates_of(@directions, point)
   reach = @reach_of(coordinates)
@@ -92,8 +95,8 @@ fn Model.examine(self, row: [F64]) -> Examined fails RowProblem {
   // Rounding leaves a trace of the components in what's lost, which could outweigh the loss in a
   // column with little freedom. So they're taken out again.
   lost = refuse_overflow(@lost_from(@lost_from(point)))
-  digits = @varying.map(at => 2.0 * (F64.epsilon() * row[at] / @columns[at].scale).abs())
-  rounding = Rounding.new(@directions, @noise_at(point), digits)
+  digits = @last_digits(row).map(digit => 2.0 * digit)
+  rounding = Rounding.new(@directions, @noise_at(point), digits, @tilts_at(coordinates))
   surprises = List.filled_by(@varying.size, index => {
     (usual, loss) = (@usual[index], lost[index].abs())
     is_suspect = not usual.is_whole()
@@ -106,7 +109,23 @@ fn Model.examine(self, row: [F64]) -> Examined fails RowProblem {
     if is_suspect { loss / usual.loss } else { 0.0 }
   })
 
-  Examined { score, coordinates, reach, surprises, rounding }
+  Examined { score, lost, coordinates, reach, surprises, rounding }
+}
+
+// Returns what a last digit of each varying value is worth, centered and scaled.
+fn Model.last_digits(self, row: [F64]) -> List<F64> {
+  @varying.map(at => (F64.epsilon() * row[at] / @columns[at].scale).abs())
+}
+
+// The training rows' last digits tilt the components. Returns how far that could move each value of
+// the row that's rebuilt from these coordinates.
+fn Model.tilts_at(self, coordinates: [F64]) -> List<F64> {
+  deviations = @components.map(component => component.variance.sqrt())
+  @last_digits(@columns.map(column => column.mean())).map(
+    digit => vectors.length(
+      List.filled_by(deviations.size, at => coordinates[at] * min(digit / deviations[at], max_tilt))
+    )
+  )
 }
 
 fn Model.reach_of(self, coordinates: [F64]) -> F64 {

@@ -1,4 +1,4 @@
-// What rounding could explain in one row's losses and coordinates. NOTES.md has the allowances.
+// What rounding could explain in one row's measures. NOTES.md has the allowances.
 
 import math
 import ./linear/subspace
@@ -11,17 +11,29 @@ const arithmetic_part = 1e-3
 pub type Rounding {
   noise: F64,         // How far noise could have moved the point, in any direction.
   digits: List<F64>,  // How far its last digits could have moved each value.
-  bounds: List<F64>,  // For each column, no less than what all of those could add to its loss.
+  shifts: List<F64>,  // The same, or how far the components' tilt could have, if that's more.
+  bounds: List<F64>,  // For each column, no less than what all the shifts could add to its loss.
 }
 
-pub fn Rounding.new(directions: [List<F64>], noise: F64, take digits: List<F64>) -> Rounding {
-  var bounds = copy digits
+pub fn Rounding.new(
+  directions: [List<F64>],
+  noise: F64,
+  take digits: List<F64>,
+  tilts: [F64],
+) -> Rounding {
+  shifts = List.filled_by(digits.size, at => max(digits[at], tilts[at]))
+  var bounds = copy shifts
   for direction in directions {
-    along = most_along(direction, digits)
+    along = most_along(direction, shifts)
     for at, weight in direction { bounds[at] += weight.abs() * along }
   }
 
-  Rounding { noise, digits, bounds }
+  Rounding { noise, digits, shifts, bounds }
+}
+
+// How far rounding could have moved the point off the components, along a unit direction.
+pub fn Rounding.allowance_along(self, direction: [F64]) -> F64 {
+  @noise + most_along(direction, @shifts)
 }
 
 // Whether the allowance for the loss in the column at `at` passes a test of being small enough.
@@ -35,19 +47,19 @@ pub fn Rounding.allowance_passes(
   noise = @noise * freedom.sqrt()
 
   // Its bounds nearly always decide, which saves a pass over all the weights for each column.
-  if not is_small_enough(noise + freedom * @digits[at]) { return false }
+  if not is_small_enough(noise + freedom * @shifts[at]) { return false }
   is_small_enough(noise + @bounds[at]) or is_small_enough(noise + @most_lost(directions, at))
 }
 
 // A last digit only counts as far as it moves this column's loss, so a coarse one hides no others.
 fn Rounding.most_lost(self, directions: [List<F64>], at: Int) -> F64 {
-  var axis = List.filled(@digits.size, 0.0)
+  var axis = List.filled(@shifts.size, 0.0)
   axis[at] = 1.0
-  most_along(subspace.lost_from(directions, axis), @digits)
+  most_along(subspace.lost_from(directions, axis), @shifts)
 }
 
 // Returns the least size that a coordinate could have without rounding, given its component's
-// direction and standard deviation.
+// direction and standard deviation. The tilt doesn't count, since the good rows have it too.
 pub fn Rounding.least_size(self, coordinate: F64, direction: [F64], deviation: F64) -> F64 {
   allowance = svd.noise_ratio * (coordinate.abs() + deviation)
     + arithmetic_part * @noise

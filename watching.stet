@@ -84,7 +84,7 @@ pub fn Watch.check(self, row: [F64]) -> Verdict fails RowProblem {
   claim succeeds == (@model.examine_to_watch(row) returns _)
   claim if succeeds { result.measures.are_finite() }
   claim if succeeds {
-    @model.score(row, 0.0) returns score
+    @model.score(row) returns score
       and result.measures.distance == score.distance
       and result.changed_constants == score.changed_constants
   }
@@ -159,12 +159,16 @@ spec fn Measures.are_finite(self) -> Bool {
 // the row alone, so that a far good row can't blind the watch.
 fn Model.is_over(self, examined: Examined, measure: Measure, limit: F64) -> Bool {
   examined.measures().of(measure) > limit and match measure {
-    :distance => examined.score.distance - examined.score.limit > limit
+    :distance => @least_distance(examined) > limit
     :reach => @least_reach(examined) > limit
     :surprise => List
       .filled_by(@usual.size, index => index)
       .any(index => @is_too_surprising(examined, index, limit))
   }
+}
+
+fn Model.least_distance(self, examined: Examined) -> F64 {
+  examined.score.distance - examined.rounding.allowance_along(@direction_of(examined.lost))
 }
 
 fn Model.least_reach(self, examined: Examined) -> F64 {
@@ -186,9 +190,7 @@ fn Model.is_too_surprising(self, examined: Examined, index: Int, limit: F64) -> 
 // Examines a row whose largest surprise is needed, and so mustn't overflow.
 fn Model.examine_to_watch(self, row: [F64]) -> Examined fails RowProblem {
   claim if input.is_row(row, @columns.size) { succeeds or fails :too_large } else { fails }
-  claim if succeeds {
-    @score(row, 0.0) returns score and identical(result.score, score)
-  }
+  claim if succeeds { @score(row) returns score and identical(result.score, score) }
 
   claim if succeeds { result.measures().are_finite() }
 

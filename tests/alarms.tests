@@ -146,3 +146,38 @@ test "one far good row doesn't blind the watch" {
   watch = pca.fit(rows, ["x", "y"], 0.9).watch(rows + [[1e12, 2e12]], 2)
   expect watch.check([3.0, 6.01]).over == [:distance, :surprise]
 }
+
+// Each column is a rounded offset plus a slope times one factor, like clocks that keep running.
+test "the training rows' last digits blame no row on their true line, however far out it is" (
+  seed: u32,
+  height: Height,
+  width: Width,
+  scaling: pca.Scaling,
+) {
+  var rng = random.new(seed)
+  offsets = List.filled_by(width, _ => F64(10.0).powi(rng.below(13)))
+  slopes = List.filled_by(width, _ => 1.0 + rng.float())
+  far = each(3.0, 1e3, 1e9)
+  rows = (List.filled_by(height + 5, at => F64(at % 5) + rng.float()) + [far]).map(
+    factor => List.filled_by(width, at => offsets[at] + slopes[at] * factor)
+  )
+  model = pca.fit(rows[..height + 5], names_for(width), 0.9, scaling)
+  watch = model.watch(rows[..5], 2)
+  var row = copy rows[height + 5]
+  expect model.explain(row, width).suspects.is_empty()
+  expect watch.check(row).over.all(measure => measure is :reach)
+
+  row[0] += 0.1 * far
+  expect width == 1 or watch.check(row).over.filter(measure => measure is not :reach).size == 2
+}
+
+// For a share of 1, this model keeps components that are nothing but the last digits.
+test "but they don't excuse a broken column" {
+  var source = Source.new(1, 50)
+  rows = source.draw(11, 0.0).map(row => row.map(value => value + 1e9))
+  model = pca.fit(rows[..10], names_for(50), 1.0)
+  var broken = copy rows[10]
+  broken[7] += each(1.0, 1e-4)
+  expect model.components.size == 9 and model.explain(broken, 1).suspects[0].column == "c7"
+  expect model.watch(rows[..10], 2).check(broken).over == pca.Measure.all
+}
