@@ -89,6 +89,11 @@ pub fn Watch.check(self, row: [F64]) -> Verdict fails RowProblem {
       and result.changed_constants == score.changed_constants
   }
 
+  // A row is measured just as the good rows were.
+  claim if succeeds and @model.examine_to_watch(row) returns examined {
+    identical(result.measures, examined.measures())
+  }
+
   // A measure that's within its limit is never over.
   claim if succeeds {
     every measure in result.over { result.measures.of(measure) > @limits.of(measure) }
