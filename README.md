@@ -1,6 +1,6 @@
 # pca
 
-Principal component analysis for Stet programs. It finds the few directions that explain most of a table's variation, and gives you a model that compresses rows, rebuilds them, names each direction's strongest columns and flags rows that don't fit.
+Principal component analysis for Stet programs. It finds the few directions that explain most of a table's variation, and gives you a model that compresses rows, rebuilds them, names each direction's strongest columns and flags rows that don't fit. It can also watch rows at a rate of false alarms that you choose, and name the columns to blame.
 
 Add it to a program with `stet add PATH_TO_THIS_FOLDER stats/pca`, and then:
 
@@ -27,7 +27,7 @@ fn main() {
 }
 ```
 
-demo/main.stet is a longer example, which spots a weather station's broken thermometer. Build it with `stet build demo/main.stet -o tmp/demo`, and run `tmp/demo`.
+demo/main.stet is a longer example, which spots a weather station's broken thermometer and says what it should have read. Build it with `stet build demo/main.stet -o tmp/demo`, and run `tmp/demo`.
 
 ## Calls
 
@@ -44,6 +44,10 @@ demo/main.stet is a longer example, which spots a weather station's broken therm
 | `model.rebuild(coordinates)` | A whole row in the table's own units. |
 | `model.score(row, tolerance)` | The row's `distance` from its rebuilt self, the `limit` for that, its `changed_constants`, and `is_poor()`. |
 | `model.poor_rows(rows, tolerance)` | The positions of the rows whose score is poor. |
+| `model.explain(row, count)` | The row's `distance`, `changed_constants` and `reach`, and up to `count` `suspects`, each with its `column`, `surprise` and `expected` value. |
+| `model.watch(good_rows, one_in)` | A `Watch` that raises about one false alarm in `one_in` good rows, or fewer. Its `limits` are a `distance`, a `reach` and a `surprise`. |
+| `watch.check(row)` | The row's three `measures`, the list of those that are `over`, its `changed_constants`, and `is_alarm()`. |
+| `watch.alarming_rows(rows)` | The positions of the rows that raise an alarm. |
 
 A row always has a value for every column, constant ones included, and is centered and scaled as the training rows were.
 
@@ -59,9 +63,38 @@ A table is *short* if it has three rows or more, but fewer than ten for each var
 - Rows that are nearly copies of each other, but not equal, land in different groups and vouch for each other, so good rows may still be flagged. The same goes for a table with just two different rows, or one that's long only because its rows are repeated.
 - The scales come from the whole table. With scaling and only three rows, they're rough enough to get nearly half of the good rows flagged.
 
-In those cases, choose the tolerance by scoring good rows that you left out of training.
+In those cases, choose the tolerance by scoring good rows that you left out of training, or make a watch from them.
 
-`fit` and `poor_rows` fail with a `TableProblem`, and the calls on one row with a `RowProblem`. Both print as a message, such as `row 4: expected 3 values, but found 2`. A table needs a column, two rows, distinct names and finite values, so fill in missing ones first. A component index that's out of range, or a tolerance that's negative or not finite, is the caller's bug, and panics.
+`fit`, `poor_rows` and `alarming_rows` fail with a `TableProblem`, `watch` with a `WatchProblem`, and the calls on one row with a `RowProblem`. They all print as a message, such as `row 4: expected 3 values, but found 2`. A table needs a column, two rows, distinct names and finite values, so fill in missing ones first. A component index that's out of range, a negative count, or a tolerance that's negative or not finite, is the caller's bug, and panics.
+
+## Watching rows
+
+A score misses one bad sensor among hundreds, and a row that's far out along a component. A watch catches both.
+
+```stet
+fn print_alarms(model: pca.Model, good_rows: [List<F64>], new_rows: [List<F64>]) {
+  // About one false alarm in 100 good rows, or fewer. That takes at least 299 of them.
+  watch = model.watch(good_rows, 100)
+  for at in watch.alarming_rows(new_rows) {
+    verdict = watch.check(new_rows[at])
+    Console.print("Row {at} is over in {verdict.over}, and changes {verdict.changed_constants}")
+    for suspect in model.explain(new_rows[at], 3).suspects {
+      Console.print("  {suspect.column} should have read {suspect.expected}")
+    }
+  }
+}
+```
+
+**The rate is for good rows that weren't used in training, and are like those to come.** A model fits its own training rows too well, so limits from those are too low. If the source drifts, make a new watch. The rate is also an average over the good rows that you might have drawn, so the more you give, the surer it is.
+
+A watch has three measures:
+- *Distance* is as in a score.
+- *Reach* is the length of the row's coordinates, each divided by its component's standard deviation.
+- *Surprise* is the largest of the columns' surprises. A column's is how far the row is from its rebuilt self there, divided by how far rows usually are. NOTES.md has the exact rule.
+
+With n good rows and a rate of one in N, each limit is the k-th largest of their values, where k is (n + 1) / (3N), rounded down. So N has to be 2 or more, and there have to be at least 3N - 1 good rows. Each has to be measurable, and keep the constants. A row raises an alarm if it changes a constant, or if a measure is over its limit by more than rounding could explain.
+
+A row's suspects are the columns whose surprise is above 0, largest first. Even a good row has some, so look at how large the surprise is. A suspect's expected value is the one that makes the distance least while the other columns stay as they are. A column that the components rebuild whole is never a suspect, so a fault there only shows in the reach.
 
 ## Speed
 
@@ -69,7 +102,7 @@ The singular value decomposition is a pivoted QR followed by Jacobi rotations, o
 
 The last two are short tables, which take three more decompositions, and so about two to four times as long as one. The factor can be larger for columns that are exactly unrelated, whose first decomposition is unusually quick.
 
-`strongest_columns` takes time for `count` times the number of columns, so ranking all of 80,000 takes a few seconds.
+`strongest_columns` takes time for `count` times the number of columns, so ranking all of 80,000 takes a few seconds. `explain`'s time grows the same way: it ranks 20,000 suspects in under a second, and 80,000 in 13. Checking a row against a watch takes about four to six times as long as scoring it.
 
 ## What's proved, and what's tested
 
@@ -93,8 +126,19 @@ These are proved, for calls that return. Each says where its proof stops.
 - A row is poor exactly when it changes a constant or its `distance` is over its `limit`. That limit is the larger of `tolerance` times `baseline_distance`, up to the largest float, and an allowance for rounding. Working out the allowance is only tested, and the proof would allow one of any size. So it's only tested that rounding alone flags nothing, and that the allowance is small enough to let a poor row be flagged.
 - `poor_rows` gives exactly the rows whose score is poor, once each and in order. It fails only if a row can't be scored, and names such a row.
 
-Checked on every call: that variances, coordinates, rebuilt rows and scores are finite, and that no singular value is negative, which the proof of the order relies on. `fit` also checks that the constant of unequal values is within their range, and the same as each but for rounding. Given that check, it's proved that no training row changes a constant column.
+**Explaining and watching**
 
-Only tested, besides what's named above: that the components are perpendicular unit vectors in the directions of greatest spread, that a constant column changes nothing else about them or about distances and limits, that the rows' order changes nothing, that the model's other numbers are finite, the order of `constant_columns`, the value of `kept_share`, and that no good input causes a panic. The tests compare the arithmetic with a 50-digit reference, with a plain covariance matrix, with a plain version of holding rows out and with matrices whose answers are known. They try generated tables with ties, repeated rows and columns, and numbers from 5e-324 to 1.7e308, and values on each side of the thresholds in NOTES.md.
+These take a row's reach and surprises as given. Working those out is only tested, and so are expected values and the allowances for rounding. So it's only tested that rounding alone raises no alarm and makes no suspect, that a row that's well over a limit does raise one, and how often new good rows do.
+- `explain` and `check` refuse a row of the wrong size, or with a NaN or an infinity, and anything else only as `too_large`. When they do that is only tested. Their distance and changed constants are the score's.
+- There are `count` suspects, or as many as have a surprise above 0. Each is the first varying column in the table, of those not yet named, whose surprise is within a millionth of the largest that's left.
+- `watch` succeeds exactly when N is 2 or more, there are 3N - 1 good rows or more, and each can be measured and keeps the constants. It gives the right reason for the first two. That it names the first bad row, and what's wrong with it, is only tested.
+- Each limit is the k-th largest of the good rows' values, counting repeats.
+- A row that changes a constant raises an alarm. Any other does only if a measure is above its limit, and no measure that's within its limit is listed as over.
+- `alarming_rows` gives exactly the rows that raise an alarm, once each and in order. It fails only if a row can't be checked, and names such a row.
+- At most one in N of a watch's own good rows raises an alarm, and a larger N never adds an alarm, for any row.
+
+Checked on every call: that no surprise that's ranked is negative, that measures, suspects' numbers, variances, coordinates, rebuilt rows and scores are finite, and that no singular value is negative, which the proof of the order relies on. `fit` also checks that the constant of unequal values is within their range, and the same as each but for rounding. Given that check, it's proved that no training row changes a constant column.
+
+Only tested, besides what's named above: that the components are perpendicular unit vectors in the directions of greatest spread, that a constant column changes nothing else about them or about measures and limits, that the order of the training or good rows changes nothing, that the model's other numbers are finite, the order of `constant_columns`, the value of `kept_share`, and that no good input causes a panic. The tests compare the arithmetic with a 50-digit reference, with a plain covariance matrix, with a plain version of holding rows out and with matrices whose answers are known. They try generated tables with ties, repeated rows and columns, and numbers from 5e-324 to 1.7e308, and values on each side of the thresholds in NOTES.md.
 
 NOTES.md has the choices that SPEC.md left open.
