@@ -12,6 +12,7 @@ import ./input
 import ./linear/subspace
 import ./linear/svd
 import ./linear/vectors
+import ./ranking
 import ./rate
 import ./rounding { Rounding }
 import ./selection
