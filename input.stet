@@ -10,7 +10,7 @@ pub type RowProblem =
 pub type TableProblem =
   | no_columns
   | repeated_name(Text)
-  | too_few_rows(Int)
+  | too_few_rows(Int)  // How many there are, or would remain once some are left out.
   | bad_row(row: Int, problem: RowProblem)
   | share_out_of_range
   | spread_out_of_range
@@ -120,6 +120,11 @@ pub fn check_table(rows: [List<F64>], names: [Text]) fails TableProblem {
   for index, row in rows {
     check_row(row, names.size) catch problem { fail :bad_row(index, problem) }
   }
+}
+
+pub fn check_remaining(row_count: Size, leave_out: Size) fails TableProblem {
+  remaining = max(row_count - leave_out, 0)
+  if remaining < 2 { fail :too_few_rows(remaining) }
 }
 
 pub fn check_share(share: F64) fails TableProblem {

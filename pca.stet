@@ -19,6 +19,7 @@ import ./selection
 import ./spread
 import ./surprise
 import ./weights
+import ./wildness
 
 pub type Scaling = columns.Scaling
 pub type Column = columns.Column
@@ -54,6 +55,7 @@ pub const default_tolerance = 3.0
 
 // What `fit` learned of a table. It never changes afterward.
 pub type Model {
+  pub readonly left_out: List<Int>,  // The positions of the rows that were left out, wildest first.
   pub readonly columns: List<Column>,
   pub readonly components: List<Component>,  // Those that were kept, largest variance first.
   pub readonly all_shares: List<F64>,  // The share of every direction, whether kept or not.
@@ -92,8 +94,34 @@ pub type Model {
   }
 
 // Finds the fewest components that preserve `share` of the table's variance, such as 0.95. Each
-// row has a value for each name.
-pub fn fit(rows: [List<F64>], names: [Text], share: F64, scaling: Scaling = :center_only) -> Model
+// row has a value for each name. The `leave_out` wildest rows are left out, and the rest are the
+// training rows.
+pub fn fit(
+  rows: [List<F64>],
+  names: [Text],
+  share: F64,
+  scaling: Scaling = :center_only,
+  leave_out: Size = 0,
+) -> Model fails TableProblem {
+  if leave_out == 0 { return fit_whole(rows, names, share, scaling) }
+
+  input.check_table(rows, names)
+  input.check_remaining(rows.size, leave_out)
+  input.check_share(share)
+
+  // Wildness is in standard deviations, whatever the model's scaling is.
+  left_out = wildness.wildest(rows, measure_columns(rows, names, :unit_variance), leave_out)
+  Model { ..fit_whole(without(rows, left_out), names, share, scaling), left_out }
+}
+
+// Returns the rows that aren't at any of `positions`, in their order.
+fn without(rows: [List<F64>], positions: [Int]) -> List<List<F64>> {
+  gone = Set.of(positions)
+  List.filled_by(rows.size, at => at).filter(at => not gone.has(at)).map(at => copy rows[at])
+}
+
+// Fits a model with every row as a training row.
+fn fit_whole(rows: [List<F64>], names: [Text], share: F64, scaling: Scaling) -> Model
     fails TableProblem {
   // A bad table is refused, and a good one only if its numbers don't fit.
   spec is_valid = input.is_table(rows, names) and 0.0 < share <= 1.0
@@ -212,6 +240,7 @@ pub fn fit(rows: [List<F64>], names: [Text], share: F64, scaling: Scaling = :cen
   usual = surprise.usual_of(directions, losses, noise_distance)
 
   Model {
+    left_out: [],
     columns: measured,
     components,
     all_shares,

@@ -28,6 +28,14 @@ pub fn expect_near(actual: [F64], expected: [F64], tolerance: F64) {
   for at, value in actual { expect value.is_near(expected[at], tolerance) }
 }
 
+// Compares all that a caller can read of two models, but for the rows that they left out.
+pub fn expect_same_model(actual: pca.Model, expected: pca.Model) {
+  expect actual.columns == expected.columns and actual.components == expected.components
+  expect actual.all_shares == expected.all_shares
+  expect actual.typical_distance == expected.typical_distance
+  expect actual.baseline_distance == expected.baseline_distance
+}
+
 // Returns a random table whose columns' sizes differ by up to fourteen orders of magnitude.
 pub fn uneven_table(seed: u32, height: Int, width: Int) -> List<List<F64>> {
   var rng = random.new(seed)

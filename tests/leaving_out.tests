@@ -1,0 +1,121 @@
+// Leaving the wildest rows out of a fit, on tables whose answers are known.
+
+import pca
+import ./helpers { Source, expect_near, expect_same_model, names_for, slab, slab_model }
+
+const xyz: List<Text> = ["x", "y", "z"]
+
+fn variances(model: pca.Model) -> List<F64> {
+  model.components.map(component => component.variance)
+}
+
+test "one glitch becomes the component, unless it's left out" {
+  var rows = slab()
+  rows.insert(5, [0.0, 500.0, 0.0])
+  spoiled = pca.fit(rows, xyz, 0.95)
+  expect spoiled.left_out.is_empty() and spoiled == pca.fit(rows, xyz, 0.95, leave_out: 0)
+  expect_near(variances(spoiled), [6098.561], 5e-4)
+  expect_near(spoiled.components[0].weights, [0.0, 1.0, 0.0], 1e-12)
+
+  model = pca.fit(rows, xyz, 0.95, leave_out: 1)
+  expect model.left_out == [5] and model.poor_rows(rows) == [5]
+  expect_near(variances(model), [180.5128], 5e-5)
+  expect_same_model(model, slab_model())
+}
+
+test "rows go by their standard deviations, and not by their size" {
+  rows = slab() + [[100.0, 0.0, 0.0], [0.0, 0.0, 5.0]]
+  expect_near(variances(pca.fit(rows, xyz, 0.95, leave_out: 1)), [419.9024], 5e-5)
+  expect_same_model(pca.fit(rows, xyz, 0.95, leave_out: 2), slab_model())
+
+  (scaling, fives) = (each(pca.Scaling.all), List.filled(each(0, 1), 5.0))
+  (wider, names) = (rows.map(row => row + fives), names_for(3 + fives.size))
+  expect pca.fit(wider, names, 0.95, scaling, 1).left_out == [41]
+  expect pca.fit(wider, names, 0.95, scaling, 2).left_out == [41, 40]
+}
+
+test "rows that tie are listed in the table's order" {
+  y = each(-50.0, 50.0)
+  model = pca.fit(slab() + [[0.0, y, 0.0], [0.0, -y, 0.0]], xyz, 0.95, leave_out: 2)
+  expect model.left_out == [40, 41]
+  expect_same_model(model, slab_model())
+}
+
+test "if only one of them goes, the table's order doesn't change the model" {
+  model = pca.fit(slab() + [[0.0, -50.0, 0.0], [0.0, 50.0, 0.0]], xyz, 0.95, leave_out: 1)
+  swapped = pca.fit(slab() + [[0.0, 50.0, 0.0], [0.0, -50.0, 0.0]], xyz, 0.95, leave_out: 1)
+  expect model.left_out == [40] and swapped.left_out == [41]
+  expect_same_model(model, swapped)
+}
+
+test "a column that only varied in a row that went is constant" {
+  rows = slab().map(row => row + [5.0]) + [[0.0, 0.0, 0.0, 6.0]]
+  model = pca.fit(rows, xyz + ["fixed"], 0.95, leave_out: 1)
+  expect model.left_out == [40] and model.constant_columns() == ["fixed"]
+  expect model.score(rows[40]).changed_constants == ["fixed"]
+}
+
+test "a row whose variance overflows can be left out" {
+  rows = slab() + [[1e300, 0.0, 0.0]]
+  expect pca.fit(rows, xyz, 0.95, leave_out: 0) fails :spread_out_of_range
+
+  model = pca.fit(rows, xyz, 0.95, leave_out: 1)
+  expect model.left_out == [40]
+  expect_same_model(model, slab_model())
+}
+
+test "the spread has to fit in the rows that remain, and the whole table's deviations do too" {
+  two_huge = slab() + [[1e300, 0.0, 0.0], [0.0, 1e300, 0.0]]
+  expect pca.fit(two_huge, xyz, 0.95, leave_out: 1) fails :spread_out_of_range
+  expect pca.fit(two_huge, xyz, 0.95, leave_out: 2) succeeds
+
+  scaling = each(pca.Scaling.all)
+  expect pca.fit([[0.0], [5e-324], [1.0]], ["a"], 0.95, scaling, 1) fails :spread_out_of_range
+  expect pca.fit([[0.0], [0.0], [5e-324]], ["a"], 0.95, scaling, 1) fails :spread_out_of_range
+  expect pca.fit(
+    [[1.7e308], [1.7e308], [-1.7e308]],
+    ["a"],
+    0.95,
+    scaling,
+    1,
+  ) fails :spread_out_of_range
+}
+
+test "the whole table is checked first, and then the count and the share" {
+  rows = slab() + [[F64.nan(), 0.0, 0.0]]
+  expect pca.fit(rows, xyz, 0.95, leave_out: each(1, 99)) fails :bad_row(40, :not_finite(0))
+  expect pca.fit(rows[..1], xyz, 0.95, leave_out: 1) fails :too_few_rows(1)
+  expect pca.fit(slab(), xyz, 2.0, leave_out: 40) fails :too_few_rows(0)
+  expect pca.fit([[0.0], [0.0], [5e-324]], ["a"], 2.0, leave_out: 1) fails :share_out_of_range
+}
+
+test "two rows have to remain" {
+  rows: List<List<F64>> = [[0.0, 0.0], [1.0, 2.0], [9.0, 3.0]]
+  model = pca.fit(rows, ["x", "y"], 0.95, leave_out: 1)
+  expect model.left_out == [2]
+  expect_near(variances(model), [2.5], 1e-14)
+  expect_near(model.components[0].weights, [0.4472, 0.8944], 5e-5)
+  expect pca.fit(rows, ["x", "y"], 0.95, leave_out: 2) fails :too_few_rows(1)
+  expect pca.fit(rows, ["x", "y"], 0.95, leave_out: each(3, 5)) fails :too_few_rows(0)
+}
+
+test "a huge glitch hides a smaller one in its column" {
+  rows = slab() + [[0.0, 9999.0, 0.0], [0.0, 50.0, 0.0]]
+  left_out = pca.fit(rows, xyz, 0.95, leave_out: 2).left_out
+  expect left_out[0] == 40 and not left_out.has(41)
+  expect pca.fit(slab() + rows[41..], xyz, 0.95, leave_out: 1).left_out == [40]
+}
+
+test "with a logger's glitches left out, a watch catches a broken sensor in their column" {
+  seed: u32 = each(1, 2, 3)
+  var source = Source.new(seed, 20)
+  var rows = source.draw(500, 0.2)
+  for (row, column) in [(17, 2), (200, 2), (411, 9)] { rows[row][column] = 9999.0 }
+  model = pca.fit(rows, names_for(20), 0.95, each(pca.Scaling.all), 10)
+  expect model.left_out.size == 10 and model.left_out[..3] == [411, 17, 200]
+
+  watch = model.watch(source.draw(599, 0.2), 100)
+  var broken = source.draw(200, 0.2)
+  for edit row in broken { row[2] += 2.0 }
+  expect watch.alarming_rows(broken).size >= 190
+}
