@@ -1,6 +1,6 @@
 import pca
 import random
-import ./helpers { Height, Width, dot, expect_near, names_for, random_table }
+import ./helpers { Height, Width, dot, expect_near, expect_same_model, names_for, random_table }
 
 const awkward: List<F64> = [
   0.0,
@@ -85,6 +85,33 @@ test "a table of awkward numbers gets a sound model, or is refused" (
   }
 
   expect 9 * model.poor_rows(rows).size <= height
+}
+
+test "an awkward table's wildest rows are left out, unless a spread doesn't fit" (
+  seed: u32,
+  height: Height,
+  width: Width,
+  scaling: pca.Scaling,
+) {
+  var rng = random.new(seed)
+  pool = rng.sample(awkward, rng.between(2, 4))
+  var rows = List.filled_by(height + 1, _ => List.filled_by(width, _ => pool[rng.below(pool.size)]))
+  (names, count) = (names_for(width), rng.between(1, height - 1))
+  model = pca.fit(rows, names, 0.7, scaling, count) catch problem {
+    expect problem == :spread_out_of_range
+    expect pool.any(number => number != 0.0 and not (1e-140 < number.abs() < 1e140))
+    return
+  }
+
+  expect verdict_on(rows, :unit_variance) == :fits and model.left_out.size == count
+  var remaining = copy rows
+  for at in reverse model.left_out.sorted() { _ = remaining.remove(at) }
+  expect_same_model(model, pca.fit(remaining, names, 0.7, scaling))
+
+  rng.shuffle(edit rows)
+  shuffled = pca.fit(rows, names, 0.7, scaling, count)
+  expect_same_model(model, shuffled)
+  expect model.columns.map(c => c.mean().bits()) == shuffled.columns.map(c => c.mean().bits())
 }
 
 fn huge_table(size: F64, repeats: Int) -> List<List<F64>> {
