@@ -1,6 +1,6 @@
 // Ranks values from the largest down, so that rounding isn't what breaks a tie.
 
-import ./linear/vectors
+import ./peaks { Peaks }
 
 // A value that's within this fraction of another ties with it.
 const tie_ratio = 1e-6
@@ -36,25 +36,11 @@ pub fn rank(values: [F64], count: Size) -> List<Int> {
 
   claim is_ranking(result, values, count)
 
-  var left = copy values, ranked = List<Int>()
-  while ranked.size < count {
-    invariant every at, value in values {
-      identical(left[at], if ranked.has(at) { 0.0 } else { value })
-    }
-
-    largest = vectors.largest_magnitude(left)
-    if largest == 0.0 { break }
-    at = left.find_where(value => value > 0.0 and value >= (1.0 - tie_ratio) * largest)
-      else panic("the largest ties with itself")
-    prove every other in 0..left.size { not beats(left[other], left[at]) } by {
-      tie_grows(left[other], largest)
-    }
-
-    prove any other in 0..left.size { not ranked.has(other) and values[other] == largest }
-    prove every earlier in 0..at { left[earlier] == 0.0 or beats(largest, left[earlier]) }
-    prove is_next(values, ranked, at)
+  var left = Peaks.new(values), ranked = List<Int>()
+  while ranked.size < count and left.largest() > 0.0 {
+    at = left.first_reaching((1.0 - tie_ratio) * left.largest())
     ranked.push(at)
-    left[at] = 0.0
+    left.clear(at)
   }
 
   ranked
@@ -72,5 +58,7 @@ test rank {
   [1e9 - 990.0, 1e9], 2          => [0, 1]
   [1e9 - 1010.0, 1e9], 2         => [1, 0]
   [1e-9, 2e-9], 2                => [1, 0]
+  [0.0, 5e-324], 2               => [1]
+  [1.0, F64.infinity()], 2       => [1, 0]
   [0.9999984, 0.9999992, 1.0], 3 => [1, 2, 0]  // The first only ties with the second.
 }

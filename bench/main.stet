@@ -33,6 +33,7 @@ fn time_table(height: Int, width: Int) -> Bool {
   model.components.size == factor_count
     and measured.is_near(model.typical_distance, 1e-10)
     and time_watch(model, rows)
+    and time_leaving_out(rows)
 }
 
 // Returns whether the watch keeps its rate on its own rows, and a broken column gets the blame.
@@ -52,6 +53,20 @@ fn time_watch(model: pca.Model, rows: [List<F64>]) -> Bool {
     and watch.check(broken).is_alarm()
     and suspects[0].column == "c7"
     and suspects[0].expected.is_near(rows[0][7], 1.0)
+}
+
+// Returns whether a glitch is the first to go when half of the rows do, and spoils nothing.
+fn time_leaving_out(rows: [List<F64>]) -> Bool {
+  var glitched = copy rows
+  glitched[11][7] = 9999.0
+  start = Clock.monotonic()
+  names = List.filled_by(rows[0].size, at => "c{at}")
+  model = pca.fit(glitched, names, 0.99, leave_out: rows.size / 2)
+  Console.print("  fit without {model.left_out.size} rows in {Clock.monotonic() - start}")
+
+  model.left_out.size == rows.size / 2
+    and model.left_out[0] == 11
+    and model.components.size == factor_count
 }
 
 fn main() -> u8 {
