@@ -37,13 +37,37 @@ pub fn rank(values: [F64], count: Size) -> List<Int> {
   claim is_ranking(result, values, count)
 
   var left = Peaks.new(values), ranked = List<Int>()
-  while ranked.size < count and left.largest() > 0.0 {
-    at = left.first_reaching((1.0 - tie_ratio) * left.largest())
+  while ranked.size < count {
+    invariant left.values().size >= values.size and every at, value in left.values() {
+      value == if at >= values.size or ranked.has(at) { 0.0 } else { values[at] }
+    }
+
+    invariant every place, at in ranked { is_next(values, ranked[..place], at) }
+
+    largest = left.largest()
+    if largest == 0.0 { break }
+    proof tie_is_within(largest)
+    at = left.first_reaching((1.0 - tie_ratio) * largest)
+    prove every other in 0..values.size { not beats(left.values()[other], values[at]) } by {
+      tie_grows(left.values()[other], largest)
+    }
+
+    prove any other in 0..values.size { not ranked.has(other) and values[other] == largest }
+    prove every earlier in 0..at { beats(largest, left.values()[earlier]) }
+    prove is_next(values, ranked, at)
     ranked.push(at)
     left.clear(at)
   }
 
   ranked
+}
+
+proof fn tie_is_within(largest: F64) {
+  require largest > 0.0
+  claim 0.0 < (1.0 - tie_ratio) * largest <= largest
+
+  tie_grows(5e-324, largest)
+  prove (1.0 - tie_ratio) * largest <= 1.0 * largest
 }
 
 proof fn tie_grows(small: F64, large: F64) {
