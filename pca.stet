@@ -103,6 +103,55 @@ pub fn fit(
   scaling: Scaling = :center_only,
   leave_out: Size = 0,
 ) -> Model fails TableProblem {
+  // A bad table or share is refused, with a reason that's true, and so is too large a count.
+  // Anything else is only refused if its numbers don't fit.
+  spec is_table = input.is_table(rows, names)
+  spec remaining = max(rows.size - leave_out, 0)
+  spec is_valid = is_table and remaining >= 2 and 0.0 < share <= 1.0
+  claim if is_valid { succeeds or fails :spread_out_of_range } else { fails }
+  claim if not is_valid and fails problem {
+    if not is_table {
+      input.is_fault_of_table(problem, rows, names)
+        or (problem is :share_out_of_range and not (0.0 < share <= 1.0))
+    } else if remaining < 2 {
+      problem is :too_few_rows(count) and count == remaining
+    } else {
+      problem is :share_out_of_range
+    }
+  }
+
+  // With a count of 0, every row is a training row.
+  claim if leave_out == 0 {
+    if fit_whole(rows, names, share, scaling) returns whole {
+      succeeds and identical(result, whole)
+    } else {
+      fails
+    }
+  }
+
+  // Otherwise the wildest rows go. That takes the whole table's standard deviations, and nothing
+  // more of it has to fit.
+  claim if is_valid and leave_out > 0 {
+    if measure_columns(rows, names, :unit_variance) returns scaled {
+      spec wildest = wildness.wildest(rows, scaled, leave_out)
+      succeeds == (fit_whole(without(rows, wildest), names, share, scaling) returns _)
+        and if succeeds {
+          result.left_out == wildest
+            and wildness.are_wildest(result.left_out, wildness.of_rows(rows, scaled), leave_out)
+            and wildness.ties_keep_order(result.left_out, wildness.of_rows(rows, scaled))
+        }
+    } else {
+      fails
+    }
+  }
+
+  // Only the rows that aren't listed have a say in the model.
+  claim if succeeds { result.left_out.size == leave_out }
+  claim if succeeds and leave_out > 0 {
+    fit_whole(without(rows, result.left_out), names, share, scaling) returns by_hand
+      and identical(result, Model { ..by_hand, left_out: result.left_out })
+  }
+
   if leave_out == 0 { return fit_whole(rows, names, share, scaling) }
 
   input.check_table(rows, names)
@@ -116,8 +165,36 @@ pub fn fit(
 
 // Returns the rows that aren't at any of `positions`, in their order.
 fn without(rows: [List<F64>], positions: [Int]) -> List<List<F64>> {
+  spec staying = range_list(0, rows.size).filter(at => not positions.has(at))
+  claim result.size == staying.size
+    and every index, at in staying { identical(result[index], rows[at]) }
+  claim result.size >= rows.size - positions.size
+
+  proof few_go(rows.size, positions)
   gone = Set.of(positions)
-  List.filled_by(rows.size, at => at).filter(at => not gone.has(at)).map(at => copy rows[at])
+  kept = List.filled_by(rows.size, at => at).filter(at => not gone.has(at))
+  prove kept == staying
+  kept.map(at => copy rows[at])
+}
+
+// Each position takes at most one row away.
+proof fn few_go(row_count: Size, positions: [Int]) {
+  claim range_list(0, row_count).count(at => not positions.has(at)) >= row_count - positions.size
+
+  if positions.last() is some(last) {
+    before = positions[..positions.size - 1]
+    few_go(row_count, before)
+    if 0 <= last < row_count {
+      count_differs_at(
+        range_list(0, row_count),
+        last,
+        at => not positions.has(at),
+        at => not before.has(at),
+      )
+    } else {
+      count_same(range_list(0, row_count), at => not positions.has(at), at => not before.has(at))
+    }
+  }
 }
 
 // Fits a model with every row as a training row.
@@ -145,6 +222,8 @@ fn fit_whole(rows: [List<F64>], names: [Text], share: F64, scaling: Scaling) -> 
       fails and not columns_fit
     }
   }
+
+  claim if succeeds { result.left_out.is_empty() }
 
   // A column is set aside exactly when only rounding moves it, and then it has no weight.
   claim if succeeds {

@@ -35,6 +35,23 @@ pub fn score_training_row(
   pca.fit(rows, names, share, scaling).score(rows[index])
 }
 
+// Nor does one that stays when others are left out.
+pub proof fn remaining_rows_keep_constants(
+  rows: [List<F64>],
+  names: [Text],
+  share: F64,
+  scaling: pca.Scaling,
+  leave_out: Size,
+) {
+  claim if pca.fit(rows, names, share, scaling, leave_out) returns model {
+    every at, row in rows {
+      if not model.left_out.has(at) and model.score(row) returns score {
+        score.changed_constants.is_empty()
+      }
+    }
+  }
+}
+
 // A new row's constant columns have no effect on its coordinates.
 pub proof fn constants_are_not_projected(model: pca.Model, a: [F64], b: [F64]) {
   require a.size == model.columns.size, b.size == a.size

@@ -21,7 +21,8 @@ pub spec fn is_next(values: [F64], ranked: [Int], at: Int) -> Bool {
     }
 }
 
-spec fn beats(value: F64, other: F64) -> Bool { (1.0 - 1e-6) * value > other }
+// Whether `value` is larger than `other`, and doesn't tie with it.
+pub spec fn beats(value: F64, other: F64) -> Bool { (1.0 - 1e-6) * value > other }
 
 // Whether `ranked` is the positions of the `count` largest values, or of all that are above 0.
 pub spec fn is_ranking(ranked: [Int], values: [F64], count: Int) -> Bool {
@@ -62,7 +63,7 @@ pub fn rank(values: [F64], count: Size) -> List<Int> {
   ranked
 }
 
-proof fn tie_is_within(largest: F64) {
+pub proof fn tie_is_within(largest: F64) {
   require largest > 0.0
   claim 0.0 < (1.0 - tie_ratio) * largest <= largest
 

@@ -2,19 +2,61 @@
 
 import ./columns { Column }
 import ./linear/vectors
-import ./ranking
+import ./ranking { beats }
+
+// Whether `listed` is `count` different rows, and no row that's listed later than one of them, or
+// not at all, is wilder than it without a tie.
+pub spec fn are_wildest(listed: [Int], wildnesses: [F64], count: Int) -> Bool {
+  listed.size == count and every place, at in listed {
+    0 <= at < wildnesses.size
+      and not listed[..place].has(at)
+      and every other, wildness in wildnesses {
+        listed[..place].has(other) or not beats(wildness, wildnesses[at])
+      }
+  }
+}
+
+// Whether a row is only listed after one that's later in the table if a row that was left beat it.
+pub spec fn ties_keep_order(listed: [Int], wildnesses: [F64]) -> Bool {
+  every later, at in listed {
+    0 <= at < wildnesses.size and every place in 0..later {
+      listed[place] < at or any other, wildness in wildnesses {
+        not listed[..place].has(other) and beats(wildness, wildnesses[at])
+      }
+    }
+  }
+}
 
 // Returns the positions of the `count` wildest rows, wildest first. `scaled` is the whole table's
 // columns, measured for unit variance.
 pub fn wildest(rows: [List<F64>], scaled: [Column], count: Size) -> List<Int> {
   require count <= rows.size
 
-  wildnesses = rows.map(row => of_row(row, scaled))
+  claim are_wildest(result, of_rows(rows, scaled), count)
+  claim ties_keep_order(result, of_rows(rows, scaled))
+
+  wildnesses = of_rows(rows, scaled)
 
   // If the count splits a tie, the table's order mustn't decide which rows go, or it would change
   // the model. It only decides how they're listed.
-  chosen = rank_among(wildnesses, in_order_of_value(rows, scaled), count)
-  rank_among(wildnesses, chosen.sorted(), count)
+  var chosen = rank_among(wildnesses, in_order_of_value(rows, scaled), count)
+  spec unsorted = chosen
+  chosen.sort()
+  prove every at in unsorted { chosen.has(at) }
+  prove every at in chosen { unsorted.has(at) }
+  prove every at in unsorted {
+    every other, wildness in wildnesses {
+      unsorted.has(other) or not beats(wildness, wildnesses[at])
+    }
+  }
+
+  rank_among(wildnesses, chosen, count)
+}
+
+pub fn of_rows(rows: [List<F64>], scaled: [Column]) -> List<F64> {
+  claim result.size == rows.size
+
+  rows.map(row => of_row(row, scaled))
 }
 
 // Returns the most standard deviations that any of a row's values is from its column's mean.
@@ -26,6 +68,8 @@ fn of_row(row: [F64], scaled: [Column]) -> F64 {
 // so that a constant one can't change the components. The bits then settle its last digits, and the
 // sign of a 0.
 fn in_order_of_value(rows: [List<F64>], scaled: [Column]) -> List<Int> {
+  claim are_distinct(result, rows.size) and every at in 0..rows.size { result.has(at) }
+
   varying = List.filled_by(scaled.size, at => at).filter(at => not scaled[at].is_constant)
   List
     .filled_by(rows.size, at => at)
@@ -34,8 +78,58 @@ fn in_order_of_value(rows: [List<F64>], scaled: [Column]) -> List<Int> {
 
 // Returns the `count` wildest of `positions`, wildest first. Ties go in the order that they're in.
 fn rank_among(wildnesses: [F64], positions: [Int], count: Size) -> List<Int> {
-  ranked = ranking.rank(positions.map(at => wildnesses[at]), count).map(index => positions[index])
+  proved require are_distinct(positions, wildnesses.size)
 
-  // A ranking stops short of those that are 0.
-  ranked + positions.filter(at => wildnesses[at] == 0.0)[..count - ranked.size]
+  claim result.size == count and are_distinct(result, wildnesses.size)
+  claim every at in result { positions.has(at) }
+  claim every place, at in result {
+    every other in positions {
+      result[..place].has(other) or not beats(wildnesses[other], wildnesses[at])
+    }
+  }
+
+  claim if positions.is_sorted() { ties_keep_order(result, wildnesses) }
+
+  among = positions.map(at => wildnesses[at])
+  indexes = rank(among, count)
+  ranked = indexes.map(index => positions[index])
+  prove every place in 0..=ranked.size {
+    every index, at in positions { ranked[..place].has(at) == indexes[..place].has(index) }
+  }
+
+  prove every later, index in indexes {
+    every place in 0..later {
+      indexes[place] < index or any at in positions {
+        not ranked[..place].has(at) and beats(wildnesses[at], among[index])
+      }
+    }
+  }
+
+  ranked
+}
+
+// A ranking stops short of the values that are 0, but rows with no wildness have to go too.
+fn rank(wildnesses: [F64], count: Size) -> List<Int> {
+  claim are_wildest(result, wildnesses, count)
+  claim ties_keep_order(result, wildnesses)
+
+  ranked = ranking.rank(wildnesses, count)
+  zeros = List.filled_by(wildnesses.size, at => at).filter(at => wildnesses[at] == 0.0)
+  prove ties_keep_order(ranked, wildnesses)
+  prove every i, at in zeros {
+    every j in 0..i { zeros[j] < at }
+  }
+
+  prove every at in ranked { beats(wildnesses[at], 0.0) } by {
+    ranking.tie_is_within(wildnesses[at])
+  }
+
+  ranked + zeros[..count - ranked.size]
+}
+
+// Whether these are different positions in a list of that size.
+spec fn are_distinct(positions: [Int], size: Int) -> Bool {
+  every i, at in positions {
+    0 <= at < size and every j in 0..i { positions[j] != at }
+  }
 }
