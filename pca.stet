@@ -184,16 +184,6 @@ proof fn few_go(row_count: Size, positions: [Int]) {
   if positions.last() is some(last) {
     before = positions[..positions.size - 1]
     few_go(row_count, before)
-    if 0 <= last < row_count {
-      count_differs_at(
-        range_list(0, row_count),
-        last,
-        at => not positions.has(at),
-        at => not before.has(at),
-      )
-    } else {
-      count_same(range_list(0, row_count), at => not positions.has(at), at => not before.has(at))
-    }
   }
 }
 

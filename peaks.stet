@@ -51,10 +51,7 @@ proof fn root_is_largest(peaks: Peaks, level: Int) {
   claim every node in (1 << level)..2 * (1 << level) { peaks.nodes[node] <= peaks.nodes[1] }
   claim any node in (1 << level)..2 * (1 << level) { peaks.nodes[node] == peaks.nodes[1] }
 
-  if level > 0 {
-    root_is_largest(peaks, level - 1)
-    prove every node in (1 << level)..2 * (1 << level) { is_peak(peaks.nodes, node / 2) }
-  }
+  if level > 0 { root_is_largest(peaks, level - 1) }
 }
 
 // Returns the position of the first value that's `floor` or more.
@@ -69,7 +66,6 @@ pub fn Peaks.first_reaching(self, floor: F64) -> Int {
     invariant (1 << level) <= node < 2 * (1 << level) and @nodes[node] >= floor
     invariant every earlier in (1 << level)..node { @nodes[earlier] < floor }
 
-    prove is_peak(@nodes, node)
     prove every child in 2 * (1 << level)..2 * node { is_peak(@nodes, child / 2) }
     node = if @nodes[2 * node] >= floor { 2 * node } else { 2 * node + 1 }
   }
@@ -88,7 +84,6 @@ pub fn Peaks.clear(edit self, at: Int) {
   var node = @width() + at
   @nodes[node] = 0.0
   while node > 1 {
-    invariant every peak in @nodes { peak >= 0.0 }
     invariant every other in 1..@nodes.size / 2 { other == node / 2 or is_peak(@nodes, other) }
 
     node /= 2

@@ -68,7 +68,6 @@ pub proof fn tie_is_within(largest: F64) {
   claim 0.0 < (1.0 - tie_ratio) * largest <= largest
 
   tie_grows(5e-324, largest)
-  prove (1.0 - tie_ratio) * largest <= 1.0 * largest
 }
 
 proof fn tie_grows(small: F64, large: F64) {

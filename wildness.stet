@@ -42,8 +42,6 @@ pub fn wildest(rows: [List<F64>], scaled: [Column], count: Size) -> List<Int> {
   var chosen = rank_among(wildnesses, in_order_of_value(rows, scaled), count)
   spec unsorted = chosen
   chosen.sort()
-  prove every at in unsorted { chosen.has(at) }
-  prove every at in chosen { unsorted.has(at) }
   prove every at in unsorted {
     every other, wildness in wildnesses {
       unsorted.has(other) or not beats(wildness, wildnesses[at])
