@@ -33,7 +33,8 @@ demo/main.stet is a longer example, which spots a weather station's broken therm
 
 | Call | What it gives |
 |-|-|
-| `fit(rows, names, share, scaling)` | A `Model` with the fewest components that reach `share`, which is above 0 and at most 1. `scaling` is `:center_only` (the default) or `:unit_variance`. |
+| `fit(rows, names, share, scaling, leave_out)` | A `Model` with the fewest components that reach `share`, which is above 0 and at most 1. `scaling` is `:center_only` (the default) or `:unit_variance`. `leave_out` is how many of the wildest rows to leave out, 0 by default. |
+| `model.left_out` | The positions of the rows that were left out, wildest first. |
 | `model.components` | Each kept component's `variance`, `share` and `weights`, largest variance first. There's a weight for each column, and the largest in size is positive. In a tie, that's the first of them. |
 | `model.kept_share()`, `model.all_shares` | The share that was kept, and the share of every direction, for a scree plot. |
 | `model.columns` | Each column's `name`, `mean()`, `scale` and `is_constant`. |
@@ -66,6 +67,26 @@ A table is *short* if it has three rows or more, but fewer than ten for each var
 In those cases, choose the tolerance by scoring good rows that you left out of training, or make a watch from them.
 
 `fit`, `poor_rows` and `alarming_rows` fail with a `TableProblem`, `watch` with a `WatchProblem`, and the calls on one row with a `RowProblem`. They all print as a message, such as `row 4: expected 3 values, but found 2`. A table needs a column, two rows, distinct names and finite values, so fill in missing ones first. A component index that's out of range, a negative count, or a tolerance that's negative or not finite, is the caller's bug, and panics.
+
+## Leaving out wild rows
+
+A few glitches, such as a logger's 9999 in place of a reading, can spoil a model. Give `fit` a count of rows to leave out.
+
+```stet
+fn fit_without_glitches(rows: [List<F64>], names: [Text]) -> pca.Model {
+  model = pca.fit(rows, names, 0.95, leave_out: 10)
+  Console.print("Left out rows {model.left_out}")  // Positions in `rows`, wildest first.
+  model
+}
+```
+
+A row's *wildness* is the most standard deviations that any of its values is from its column's mean, with or without scaling. Constant columns don't count. Just that many rows go, even if some of them are good. The rest are the training rows, so the model is the one that you'd get by deleting the listed rows yourself, and a row that went is scored like any new one.
+
+**A huge glitch can hide a smaller one in its column.** Means and standard deviations are worked out once, from the whole table. So a 9999 makes its column's deviation so large that a 50 there looks tame, and good rows may go before it. To find that one, delete the listed rows, and fit what's left with a count again.
+
+Rows whose wildness is within a millionth of the largest that's left tie, and are listed in the table's order. If the count only has room for some of them, those with the lowest values go, comparing the first varying column first. That way, the order of your rows never changes the model.
+
+The whole table is checked first, so a NaN is refused even in a row that would have gone. A count that leaves fewer than two rows is refused as `too_few_rows`, with the number that remain. A value such as 1e300 can be left out, as long as its column's standard deviation fits a float.
 
 ## Watching rows
 
@@ -102,13 +123,17 @@ The singular value decomposition is a pivoted QR followed by Jacobi rotations, o
 
 The last two are short tables, which take three more decompositions, and so about two to four times as long as one. The factor can be larger for columns that are exactly unrelated, whose first decomposition is unusually quick.
 
-`strongest_columns` takes time for `count` times the number of columns, so ranking all of 80,000 takes a few seconds. `explain`'s time grows the same way: it ranks 20,000 suspects in under a second, and 80,000 in 13. Checking a row against a watch takes about four to six times as long as scoring it.
+Leaving rows out takes another pass over the table, a sort and a copy of it, whatever the count. That adds about half a second for 100,000 rows of 100 columns, and under a second for a million rows of 3. A count of 0 adds nothing.
+
+`strongest_columns` takes time for `count` times the number of columns, so ranking all of 80,000 takes a few seconds. `explain` ranks 20,000 suspects in about a hundredth of a second. Checking a row against a watch takes about four to six times as long as scoring it.
 
 ## What's proved, and what's tested
 
 These are proved, for calls that return. Each says where its proof stops.
 
 **Fitting**
+
+If rows are left out, the table here is the rows that remain.
 - `fit` refuses a bad table or share, with a reason that's true of it.
 - It refuses a good one only as `spread_out_of_range`, and exactly when a column's standard deviation or a kept component's variance, as it works them out, is outside the range in NOTES.md. Without scaling, a column whose variance overflows counts too. Working those out is only tested, and so is the fact that a table of ordinary numbers is always accepted.
 - A column is set aside and listed exactly when its lowest and highest values are the same but for rounding. It then has a weight of 0 in every component, `rebuild` gives its constant back exactly, and a new row's value there doesn't affect `project`. If its values are all equal, the constant is that value. That it's otherwise their mean is only tested.
@@ -117,6 +142,15 @@ These are proved, for calls that return. Each says where its proof stops.
 - In each component, the first weight that's within 1e-9 of the largest in size isn't negative. That it isn't 0 either is only tested.
 - Every weight is from -1 to 1, and `kept_share` is never over 1.
 - `baseline_distance` is `typical_distance` unless the table is short, and then it's the larger of that and the held-out rows' distance. Working out those two is only tested, and so is how many good or noisy rows get flagged.
+
+**Leaving rows out**
+
+These take the rows' wildnesses as given. Working those out is only tested, and so is which rows go when the count splits a tie.
+- A bad table or share is refused, with a reason that's true of the whole table. For a good table, a count that leaves under two rows is refused as too few, with the number that remain.
+- Anything else is refused only as `spread_out_of_range`, and exactly when a fit of the remaining rows is, or a varying column's standard deviation over the whole table, as `fit` works it out, is out of range.
+- Just as many different rows are listed as you asked. No row that stays, or is listed later, is wilder than a listed one, unless they tie.
+- A row is only listed after one that's later in the table if some row that was then left was wilder than it, without a tie.
+- But for its list, the model is exactly the one that's fitted to the other rows with a count of 0. None of those rows changes a constant.
 
 **Using a model**
 - `strongest_columns` gives `count` different columns that varied, or all of them if there are fewer, each with its own weight. Each is the first in the table, of those not yet named, whose weight is within 1e-9 of the largest that's left.
@@ -137,8 +171,8 @@ These take a row's reach and surprises as given. Working those out is only teste
 - `alarming_rows` gives exactly the rows that raise an alarm, once each and in order. It fails only if a row can't be checked, and names such a row.
 - At most one in N of a watch's own good rows raises an alarm, and a larger N never adds an alarm, for any row.
 
-Checked on every call: that no surprise that's ranked is negative, that measures, suspects' numbers, variances, coordinates, rebuilt rows and scores are finite, and that no singular value is negative, which the proof of the order relies on. `fit` also checks that the constant of unequal values is within their range, and the same as each but for rounding. Given that check, it's proved that no training row changes a constant column.
+Checked on every call: that no surprise or wildness that's ranked is negative, that measures, suspects' numbers, variances, coordinates, rebuilt rows and scores are finite, and that no singular value is negative, which the proof of the order relies on. `fit` also checks that the constant of unequal values is within their range, and the same as each but for rounding. Given that check, it's proved that no training row changes a constant column.
 
-Only tested, besides what's named above: that the components are perpendicular unit vectors in the directions of greatest spread, that a constant column changes nothing else about them or about measures and limits, that the order of the training or good rows changes nothing, that the model's other numbers are finite, the order of `constant_columns`, the value of `kept_share`, and that no good input causes a panic. The tests compare the arithmetic with a 50-digit reference, with a plain covariance matrix, with a plain version of holding rows out and with matrices whose answers are known. They try generated tables with ties, repeated rows and columns, and numbers from 5e-324 to 1.7e308, and values on each side of the thresholds in NOTES.md.
+Only tested, besides what's named above: that the components are perpendicular unit vectors in the directions of greatest spread, that a constant column changes nothing else about them or about measures and limits, that the order of the training or good rows changes nothing, that the model's other numbers are finite, the order of `constant_columns`, the value of `kept_share`, and that no good input causes a panic. The tests compare the arithmetic with a 50-digit reference, with a plain covariance matrix, with plain versions of holding rows out and of finding the wildest, and with matrices whose answers are known. They try generated tables with ties, repeated rows and columns, and numbers from 5e-324 to 1.7e308, and values on each side of the thresholds in NOTES.md.
 
 NOTES.md has the choices that SPEC.md left open.
