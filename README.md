@@ -129,7 +129,7 @@ Leaving rows out takes another pass over the table, a sort and a copy of it, wha
 
 ## What's proved, and what's tested
 
-These are proved, for calls that return. Each says where its proof stops.
+The proofs cover the decisions: what's refused, kept, listed and flagged. They take the numbers behind those as the package works them out, so **it's only tested that the components are the right ones**. Each rule below is proved for calls that don't panic, and says where its proof stops.
 
 **Fitting**
 
@@ -138,7 +138,7 @@ If rows are left out, the table here is the rows that remain.
 - It refuses a good one only as `spread_out_of_range`, and exactly when a column's standard deviation or a kept component's variance, as it works them out, is outside the range in NOTES.md. Without scaling, a column whose variance overflows counts too. Working those out is only tested, and so is the fact that a table of ordinary numbers is always accepted.
 - A column is set aside and listed exactly when its lowest and highest values are the same but for rounding. It then has a weight of 0 in every component, `rebuild` gives its constant back exactly, and a new row's value there doesn't affect `project`. If its values are all equal, the constant is that value. That it's otherwise their mean is only tested.
 - No component's `variance` is larger than the one before it, and the same goes for `all_shares`. That each is the true variance along its weights is only tested.
-- Given the directions' shares, the model keeps the fewest leading ones that reach the requested share to within 1e-12, or all of them for a share of 1. Working out those shares is only tested.
+- Given the directions' shares, the model keeps the fewest leading ones that reach the requested share to within 1e-12, or all of them for a share of 1. Working out those shares is only tested, and so is which directions get one. Those with under 1e-10 of the first one's standard deviation are dropped as noise, so without scaling, even a share of 1 can lose a narrow column.
 - In each component, the first weight that's within 1e-9 of the largest in size isn't negative. That it isn't 0 either is only tested.
 - Every weight is from -1 to 1, and `kept_share` is never over 1.
 - `baseline_distance` is `typical_distance` unless the table is short, and then it's the larger of that and the held-out rows' distance. Working out those two is only tested, and so is how many good or noisy rows get flagged.
@@ -149,12 +149,12 @@ These take the rows' wildnesses as given. Working those out is only tested, and 
 - A bad table or share is refused, with a reason that's true of the whole table. For a good table, a count that leaves under two rows is refused as too few, with the number that remain.
 - Anything else is refused only as `spread_out_of_range`, and exactly when a fit of the remaining rows is, or a varying column's standard deviation over the whole table, as `fit` works it out, is out of range.
 - Just as many different rows are listed as you asked. No row that stays, or is listed later, is wilder than a listed one, unless they tie.
-- A row is only listed after one that's later in the table if some row that was then left was wilder than it, without a tie.
-- But for its list, the model is exactly the one that's fitted to the other rows with a count of 0. None of those rows changes a constant.
+- Listed rows that tie with the wildest that's left are in the table's order.
+- Apart from `left_out`, the model is exactly the one that you'd get by deleting the listed rows yourself.
 
 **Using a model**
 - `strongest_columns` gives `count` different columns that varied, or all of them if there are fewer, each with its own weight. Each is the first in the table, of those not yet named, whose weight is within 1e-9 of the largest that's left.
-- `project`, `rebuild` and `score` refuse input of the wrong size, or with a NaN or an infinity, and refuse anything else only as `too_large`. `score` does that exactly when what rebuilding loses, as it works that out, or its length isn't finite, whatever the tolerance is. When the other two do is only tested, and so is which reason any of them gives for bad input. `project` and `rebuild` return the right number of values.
+- `project`, `rebuild` and `score` refuse input of the wrong size, or with a NaN or an infinity, and refuse anything else only as `too_large`. `score` does that exactly when working out the distance overflows, whatever the tolerance is. When the other two do is only tested, and so is which reason any of them gives for bad input. `project` and `rebuild` return the right number of values.
 - Each of `project`'s coordinates is a component's weights times the row, over the varying columns, as the model centers and scales them. A score's `distance` is the length of what projecting and rebuilding loses from that centered row. The arithmetic of centering, scaling, rebuilding and lengths is only tested.
 - A score's `changed_constants` are just the constant columns in which the row's value and the constant aren't the same but for rounding, in the table's order.
 - A row is poor exactly when it changes a constant or its `distance` is over its `limit`. That limit is the larger of `tolerance` times `baseline_distance`, up to the largest float, and an allowance for rounding. Working out the allowance is only tested, and the proof would allow one of any size. So it's only tested that rounding alone flags nothing, and that the allowance is small enough to let a poor row be flagged.
@@ -162,14 +162,14 @@ These take the rows' wildnesses as given. Working those out is only tested, and 
 
 **Explaining and watching**
 
-These take a row's reach and surprises as given. Working those out is only tested, and so are expected values and the allowances for rounding. So it's only tested that rounding alone raises no alarm and makes no suspect, that a row that's well over a limit does raise one, and how often new good rows do.
+These take a row's reach, its columns' surprises and the largest of those as given. Working them out is only tested, and so are expected values and the allowances for rounding. So it's only tested that rounding alone raises no alarm and makes no suspect, that a row that's well over a limit does raise one, and how often new good rows do.
 - `explain` and `check` refuse a row of the wrong size, or with a NaN or an infinity, and anything else only as `too_large`. When they do that is only tested. Their distance and changed constants are the score's.
 - There are `count` suspects, or as many as have a surprise above 0. Each is the first varying column in the table, of those not yet named, whose surprise is within a millionth of the largest that's left.
-- `watch` succeeds exactly when N is 2 or more, there are 3N - 1 good rows or more, and each can be measured and keeps the constants. It gives the right reason for the first two. That it names the first bad row, and what's wrong with it, is only tested.
+- `watch` succeeds exactly when N is 2 or more, there are 3N - 1 good rows or more, and each can be measured and keeps the constants. If N is too small, or there are too few rows, it says so. That it names the first bad row, and what's wrong with it, is only tested.
 - Each limit is the k-th largest of the good rows' values, counting repeats.
 - A row that changes a constant raises an alarm. Any other does only if a measure is above its limit, and no measure that's within its limit is listed as over.
 - `alarming_rows` gives exactly the rows that raise an alarm, once each and in order. It fails only if a row can't be checked, and names such a row.
-- At most one in N of a watch's own good rows raises an alarm, and a larger N never adds an alarm, for any row.
+- At most one in N of a watch's own good rows raises an alarm, and with the same good rows, a larger N never adds an alarm for any row.
 
 Checked on every call: that no surprise or wildness that's ranked is negative, that measures, suspects' numbers, variances, coordinates, rebuilt rows and scores are finite, and that no singular value is negative, which the proof of the order relies on. `fit` also checks that the constant of unequal values is within their range, and the same as each but for rounding. Given that check, it's proved that no training row changes a constant column.
 
