@@ -28,6 +28,10 @@ pub fn expect_near(actual: [F64], expected: [F64], tolerance: F64) {
   for at, value in actual { expect value.is_near(expected[at], tolerance) }
 }
 
+pub fn variances(model: pca.Model) -> List<F64> {
+  model.components.map(component => component.variance)
+}
+
 // Compares all that a caller can read of two models, but for the rows that they left out.
 pub fn expect_same_model(actual: pca.Model, expected: pca.Model) {
   expect actual.columns == expected.columns and actual.components == expected.components

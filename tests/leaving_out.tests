@@ -1,13 +1,9 @@
 // Leaving the wildest rows out of a fit, on tables whose answers are known.
 
 import pca
-import ./helpers { Source, expect_near, expect_same_model, names_for, slab, slab_model }
+import ./helpers { Source, expect_near, expect_same_model, names_for, slab, slab_model, variances }
 
 const xyz: List<Text> = ["x", "y", "z"]
-
-fn variances(model: pca.Model) -> List<F64> {
-  model.components.map(component => component.variance)
-}
 
 test "one glitch becomes the component, unless it's left out" {
   var rows = slab()

@@ -1,0 +1,58 @@
+// Columns whose standard deviation is too small for a float to hold with all its digits.
+
+import pca
+import ./helpers { expect_near, names_for, slab, variances }
+
+// Channel 53 never goes above 6.2e-316, and those after it are 0.
+fn simulated_peaks() -> List<List<F64>> {
+  List.filled_by(50, row => List.filled_by(60, channel => {
+    (-(F64(channel) - 10.0 - F64(row) / 10.0).powi(2) / 2.0).exp()
+  }))
+}
+
+test "a peak's vanishing tail only gets the table refused with scaling" {
+  (rows, names) = (simulated_peaks(), names_for(60))
+  model = pca.fit(rows, names, 0.95)
+  expect_near(variances(model), [0.534785, 0.221049, 0.047635], 5e-7)
+  expect model.kept_share().is_near(0.985165, 5e-7) and model.constant_columns() == names[54..]
+
+  trimmed = pca.fit(rows, names, 0.95, leave_out: 1)
+  expect trimmed.left_out == [49]
+  expect_near(variances(trimmed), [0.531892, 0.214452, 0.044465], 5e-7)
+  expect pca.fit(rows, names, 0.95, :unit_variance, each(0, 1)) fails :spread_out_of_range
+}
+
+test "a vanishing column isn't constant, but makes no row wild" {
+  var rows = slab().map(row => row + [0.0])
+  rows[7][3] = each(1e-310, 5e-324)
+  model = pca.fit(rows, names_for(4), 0.95)
+  expect model.constant_columns().is_empty()
+  expect_near(variances(model), [180.5128], 5e-5)
+  expect_near(model.components[0].weights, [1.0, 0.0, 0.0, 0.0], 1e-15)
+
+  rows.push([100.0, 0.0, 0.0, 0.0])
+  expect pca.fit(rows, names_for(4), 0.95, leave_out: 1).left_out == [40]
+}
+
+// The column's standard deviation is the one value over the root of 41.
+test "a column counts toward wildness from a standard deviation of 2.2e-308" {
+  (deviation, wildest) = each((2.225e-308, 40), (2.226e-308, 7))
+  var rows = slab().map(row => row + [0.0]) + [[100.0, 0.0, 0.0, 0.0]]
+  rows[7][3] = deviation * F64(41.0).sqrt()
+  expect pca.fit(rows, names_for(4), 0.95, leave_out: 1).left_out == [wildest]
+}
+
+test "a table in which only vanishing columns vary is refused" {
+  (value, scaling) = (each(1e-310, 5e-324), each(pca.Scaling.all))
+  expect pca.fit([[0.0], [value]], ["a"], 0.95, scaling) fails :spread_out_of_range
+
+  rows: List<List<F64>> = [[0.0, 7.0, value], [0.0, 7.0, 0.0], [value, 7.0, 0.0]]
+  expect pca.fit(rows, names_for(3), 0.95, scaling, each(0, 1)) fails :spread_out_of_range
+  expect pca.fit(
+    rows + [[0.0, 9.0, 0.0]],
+    names_for(3),
+    0.95,
+    scaling,
+    1,
+  ) fails :spread_out_of_range
+}
