@@ -36,14 +36,26 @@ fn log_deviation(values: [F64]) -> F64 {
 
 type Verdict = fits | does_not_fit | depends_on_the_components
 
-// What NOTES.md says of a table's spread, as far as its columns alone can tell.
-fn verdict_on(rows: [List<F64>], scaling: pca.Scaling) -> Verdict {
-  (low, high) = (F64.smallest_normal().log10(), F64.max_value().log10())
-  spreads = List
+fn log_deviations(rows: [List<F64>]) -> List<F64> {
+  List
     .filled_by(rows[0].size, at => rows.map(row => row[at]))
     .filter(values => values.any(value => value != values[0]))
     .map(values => log_deviation(values))
-  if spreads.any(spread => not (low <= spread <= high)) { return :does_not_fit }
+}
+
+// What NOTES.md asks of the varying columns' standard deviations, even before rows are left out.
+fn deviations_fit(rows: [List<F64>], scaling: pca.Scaling) -> Bool {
+  spreads = log_deviations(rows)
+  vanishing = spreads.count(spread => spread < F64.smallest_normal().log10())
+  spreads.all(spread => spread <= F64.max_value().log10())
+    and (vanishing == 0 or (scaling is :center_only and vanishing < spreads.size))
+}
+
+// What NOTES.md says of a table's spread, as far as its columns alone can tell.
+fn verdict_on(rows: [List<F64>], scaling: pca.Scaling) -> Verdict {
+  (low, high) = (F64.smallest_normal().log10(), F64.max_value().log10())
+  spreads = log_deviations(rows)
+  if not deviations_fit(rows, scaling) { return :does_not_fit }
   if scaling is :unit_variance { return :fits }
 
   // The first component's variance is from 1 to `spreads.size` times the widest column's, and no
@@ -103,7 +115,7 @@ test "an awkward table's wildest rows are left out, unless a spread doesn't fit"
     return
   }
 
-  expect verdict_on(rows, :unit_variance) == :fits and model.left_out.size == count
+  expect deviations_fit(rows, scaling) and model.left_out.size == count
   var remaining = copy rows
   for at in reverse model.left_out.sorted() { _ = remaining.remove(at) }
   expect_same_model(model, pca.fit(remaining, names, 0.7, scaling))

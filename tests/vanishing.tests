@@ -1,7 +1,8 @@
 // Columns whose standard deviation is too small for a float to hold with all its digits.
 
 import pca
-import ./helpers { expect_near, names_for, slab, variances }
+import random
+import ./helpers { Height, Percent, Width, expect_near, names_for, random_table, slab, variances }
 
 // Channel 53 never goes above 6.2e-316, and those after it are 0.
 fn simulated_peaks() -> List<List<F64>> {
@@ -55,4 +56,33 @@ test "a table in which only vanishing columns vary is refused" {
     scaling,
     1,
   ) fails :spread_out_of_range
+}
+
+// The narrow columns are of any size down to the smallest float, and half of them vanish.
+test "without scaling, columns that are too narrow to matter never cost the others their model" (
+  seed: u32,
+  height: Height,
+  width: Width,
+  percent: Percent,
+) {
+  var rng = random.new(seed)
+  var plain = random_table(seed, height, width)
+  var rows = copy plain, names = names_for(width)
+  for extra in 0..rng.between(1, 4) {
+    exponent = if rng.below(2) == 0 { rng.between(-1074, -1026) } else { rng.between(-1025, -80) }
+    at = rng.below(names.size + 1)
+    names.insert(at, "narrow{extra}")
+    for edit row in rows { row.insert(at, F64(rng.between(-2, 2)).ldexp(exponent)) }
+  }
+
+  share = F64(percent) / 100.0
+  model = pca.fit(rows, names, share, leave_out: each(0, rng.below(height - 1)))
+  for at in reverse model.left_out.sorted() { _ = plain.remove(at) }
+  expected = pca.fit(plain, names_for(width), share)
+  expect_near(variances(model), variances(expected), 1e-12 * expected.components[0].variance)
+  for index, component in model.components {
+    weights =
+      names_for(width).map(name => component.weights[names.find(name) else panic("it's there")])
+    expect_near(weights, expected.components[index].weights, 1e-8)
+  }
 }
