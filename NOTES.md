@@ -1,8 +1,5 @@
 # Notes
 
-## Open questions about the spec
-1. When a count leaves out only some of the rows that tie in wildness, which should go? The ticket says the first in the table, but then shuffling the table would change the model, against rule 4. So there the rule is kept, and their values choose, as "Leaving rows out" says. Should rule 4 give way instead?
-
 ## Rules that must always hold
 1. The components are the perpendicular directions in which my table spreads most, widest first.
 2. I get the share of variation that I asked for, and no more components than that takes.
@@ -15,6 +12,7 @@
 9. Rounding alone never raises an alarm or makes a suspect.
 10. A model that leaves rows out is exactly the one that I'd get by deleting the listed rows myself.
 11. Just as many rows are left out as I asked, and none that stays is wilder than one that went, unless they tie.
+12. Without scaling, a column that's too narrow to matter never costs me the model of the others.
 
 ## Other rules
 - Scoring measures how well the model describes a row. A poorly described row is one that the model can't rebuild, or that changes a constant. Being extreme doesn't itself flag a row. But the directions are estimates, so a row far enough along one is flagged, such as 100 standard deviations out after 100 noisy training rows.
@@ -31,13 +29,17 @@
 - A table whose columns are all constant gives a model with no components.
 - Weights whose sizes differ by 1e-9 or less are tied.
 - If two components have the same variance, any perpendicular pair in their plane is as right as another. Rounding picks the pair, so the smallest change to a value can give another.
-- A table is refused as `spread_out_of_range` exactly when a varying column's standard deviation, or a kept component's variance, doesn't fit a 64-bit float with all its digits: from about 2.2e-308 to 1.8e308. With scaling, only the columns can cause that. Without it, a kept component's standard deviation also has to be from about 1.5e-154 to 1.3e154. If rows are left out, that's asked of those that remain, and of the whole table only that its varying columns' standard deviations fit.
+- A column *vanishes* if it varies, with a standard deviation under 2.2e-308. It counts as a varying column in every rule here but that for wildness, so it can make a table short, or break a tie.
+- A table is refused as `spread_out_of_range` exactly when one of these holds. If rows are left out, all three are asked of those that remain, and the first two of the whole table too.
+  - A column's standard deviation is over 1.8e308.
+  - A column vanishes, and either the table is scaled or every varying column vanishes.
+  - A kept component's variance isn't from 2.2e-308 to 1.8e308. That only happens without scaling, when its standard deviation isn't from about 1.5e-154 to 1.3e154.
 - A score's limit is never below what rounding could explain: 1e-10 of a centered training row's typical length (the root mean square), plus 1e-10 of the centered row's, plus what changing each value by 4.4e-16 of itself could add in the direction that the row is off, for its last digits. These are in the score's units, and leave out constant columns.
 - A row is `too_large` to score if its distance overflows, or a centered and scaled value or a coordinate does on the way there. A limit stops at the largest float.
 - A score's `changed_constants` are in the table's order.
 
 ### Leaving rows out
-- A row's *wildness* is the most standard deviations that any of its values is from its column's mean. Those are worked out once, from the whole table, whatever the scaling. Columns that are constant in the whole table don't count, and if there are no others, it's 0.
+- A row's *wildness* is the most standard deviations that any of its values is from its column's mean. Those are worked out once, from the whole table, whatever the scaling. Columns that are constant or vanish in the whole table don't count, and if there are no others, it's 0.
 - Rows go one at a time. Those whose wildness is at least 0.999999 of the largest that's left tie, and the lowest of them goes: by the first varying column, then by the second, and so on. If those are all equal, the bits of the whole rows decide, and of identical rows, the first in the table goes.
 - The rows that went are listed wildest first, with ties in the table's order. So their values only matter when the count splits a tie between different rows.
 - The rows that remain are the training rows, and every other rule here that speaks of a fit's table means them.

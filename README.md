@@ -56,6 +56,8 @@ A column is constant if its lowest and highest values are the same but for round
 - Only 0 is the same as 0, so a column that's 0 but for rounding, such as 0 and 1e-17, still varies. Round it first.
 - Real values that agree this closely, such as 1e15 and 1e15 + 8, are set aside. Subtract their common part first.
 
+A varying column *vanishes* if its standard deviation is under 2.2e-308, as in the far tail of a simulated peak. It isn't listed as constant, and without scaling, you still get the model of the other columns. The table is refused as `spread_out_of_range` if you ask for scaling, or if no other kind of column varies.
+
 A row is poor if it changes a constant column, or if its distance is more than `tolerance` (3 by default) times `model.baseline_distance`. For most tables that's `model.typical_distance`, the root mean square of the training rows' distances.
 
 A table is *short* if it has three rows or more, but fewer than ten for each varying column. Its model fits its own rows much better than new ones. So `fit` holds out a third of the rows at a time, and the baseline is how far they typically lie from a model of the rest, or `typical_distance` if that's larger. NOTES.md has the exact rule. It's weak in these places:
@@ -80,7 +82,7 @@ fn fit_without_glitches(rows: [List<F64>], names: [Text]) -> pca.Model {
 }
 ```
 
-A row's *wildness* is the most standard deviations that any of its values is from its column's mean, with or without scaling. Constant columns don't count. Just that many rows go, even if some of them are good. The rest are the training rows, so the model is the one that you'd get by deleting the listed rows yourself, and a row that went is scored like any new one.
+A row's *wildness* is the most standard deviations that any of its values is from its column's mean, with or without scaling. Constant and vanishing columns don't count. Just that many rows go, even if some of them are good. The rest are the training rows, so the model is the one that you'd get by deleting the listed rows yourself, and a row that went is scored like any new one.
 
 **A huge glitch can hide a smaller one in its column.** Means and standard deviations are worked out once, from the whole table. So a 9999 makes its column's deviation so large that a 50 there looks tame, and good rows may go before it. To find that one, delete the listed rows, and fit what's left with a count again.
 
@@ -135,7 +137,7 @@ The proofs cover the decisions: what's refused, kept, listed and flagged. They t
 
 If rows are left out, the table here is the rows that remain.
 - `fit` refuses a bad table or share, with a reason that's true of it.
-- It refuses a good one only as `spread_out_of_range`, and exactly when a column's standard deviation or a kept component's variance, as it works them out, is outside the range in NOTES.md. Without scaling, a column whose variance overflows counts too. Working those out is only tested, and so is the fact that a table of ordinary numbers is always accepted.
+- It refuses a good one only as `spread_out_of_range`, and exactly when a column's standard deviation overflows, a column vanishes and the table is scaled, only vanishing columns vary, or a kept component's variance is outside the range in NOTES.md. Without scaling, a column whose variance overflows counts too. Working out those deviations and variances is only tested. So is the fact that a table of ordinary numbers is always accepted, and that a narrow column leaves the others' components as they were.
 - A column is set aside and listed exactly when its lowest and highest values are the same but for rounding. It then has a weight of 0 in every component, `rebuild` gives its constant back exactly, and a new row's value there doesn't affect `project`. If its values are all equal, the constant is that value. That it's otherwise their mean is only tested.
 - No component's `variance` is larger than the one before it, and the same goes for `all_shares`. That each is the true variance along its weights is only tested.
 - Given the directions' shares, the model keeps the fewest leading ones that reach the requested share to within 1e-12, or all of them for a share of 1. Working out those shares is only tested, and so is which directions get one. Those with under 1e-10 of the first one's standard deviation are dropped as noise, so without scaling, even a share of 1 can lose a narrow column.
@@ -147,7 +149,7 @@ If rows are left out, the table here is the rows that remain.
 
 These take the rows' wildnesses as given. Working those out is only tested, and so is which rows go when the count splits a tie.
 - A bad table or share is refused, with a reason that's true of the whole table. For a good table, a count that leaves under two rows is refused as too few, with the number that remain.
-- Anything else is refused only as `spread_out_of_range`, and exactly when a fit of the remaining rows is, or a varying column's standard deviation over the whole table, as `fit` works it out, is out of range.
+- Anything else is refused only as `spread_out_of_range`, and exactly when a fit of the remaining rows is, or when in the whole table a column's standard deviation overflows, a column vanishes and the table is scaled, or only vanishing columns vary.
 - Just as many different rows are listed as you asked. No row that stays, or is listed later, is wilder than a listed one, unless they tie.
 - Listed rows that tie with the wildest that's left are in the table's order.
 - Apart from `left_out`, the model is exactly the one that you'd get by deleting the listed rows yourself.

@@ -3,7 +3,6 @@
 import math
 import ./constants
 import ./linear/vectors
-import ./spread
 
 // `center_only` leaves the columns in their own units, which suits columns that share one.
 // `unit_variance` also divides each by its standard deviation, so that they all count equally.
@@ -18,11 +17,12 @@ pub type Column {
   pub readonly name: Text,
   pub readonly is_constant: Bool,
   pub readonly scale: F64,  // What a centered value is divided by.
+  deviation: F64,           // The sample standard deviation, or 0 for a constant column.
   origin: F64,
   half_offset: F64,
 }
 
-// Measures a column of finite values. Returns none if they vary, and their spread doesn't fit. The
+// Measures a column of finite values. Returns none if they vary, and their spread overflows. The
 // sums are exact, so the values' order makes no difference.
 internal fn measure(name: Str, values: [F64], scaling: Scaling) -> Column? {
   require values.size >= 2
@@ -30,7 +30,9 @@ internal fn measure(name: Str, values: [F64], scaling: Scaling) -> Column? {
 
   claim (result is not none) == fits(values, scaling)
   claim if result is some(column) {
-    column.name == name and column.is_constant == constants.is_constant(values)
+    column.name == name
+      and column.is_constant == constants.is_constant(values)
+      and column.is_vanishing() == vanishes(values)
   }
 
   claim if result is some(column) and column.is_constant {
@@ -47,13 +49,20 @@ internal fn measure(name: Str, values: [F64], scaling: Scaling) -> Column? {
   prove if values.all(value => value == values[0]) { low == high }
   if constants.are_same(low, high) {
     constant = constants.mean_of(values, low, high)
-    return Column { name, is_constant: true, scale: 1.0, origin: constant, half_offset: 0.0 }
+    return Column {
+      name,
+      is_constant: true,
+      scale: 1.0,
+      deviation: 0.0,
+      origin: constant,
+      half_offset: 0.0,
+    }
   }
 
   origin = origin_of(low, high)
   half_offset = half_offset_of(values, origin)
   deviation = deviation_of(values, origin, half_offset)
-  if not spread.is_in_range(deviation) { return none }
+  if not deviation.is_finite() { return none }
 
   // The first component's variance is at least any column's, so it would overflow too. Refusing
   // that here keeps the centered values finite.
@@ -64,17 +73,30 @@ internal fn measure(name: Str, values: [F64], scaling: Scaling) -> Column? {
     :unit_variance => deviation
   }
 
-  Column { name, is_constant: false, scale, origin, half_offset }
+  Column { name, is_constant: false, scale, deviation, origin, half_offset }
 }
 
-// Whether a column is constant, or has a standard deviation that a float holds. Left in its own
-// units, its variance mustn't overflow either.
+// Whether a column is constant, or has a standard deviation that doesn't overflow. Left in its own
+// units, its variance mustn't either.
 internal spec fn fits(values: [F64], scaling: Scaling) -> Bool {
   if values.size < 2 or constants.is_constant(values) { return true }
+  deviation = sample_deviation(values)
+  deviation.is_finite() and (scaling is :unit_variance or (deviation * deviation).is_finite())
+}
+
+// Whether a column varies, but by too little for a float to hold with all its digits.
+internal spec fn vanishes(values: [F64]) -> Bool {
+  values.size >= 2
+    and not constants.is_constant(values)
+    and sample_deviation(values) < 2.2250738585072014e-308
+}
+
+spec fn sample_deviation(values: [F64]) -> F64 {
+  require values.size >= 2
+
   (low, high) = range_of(values)
   origin = origin_of(low, high)
-  deviation = deviation_of(values, origin, half_offset_of(values, origin))
-  spread.is_normal(deviation) and (scaling is :unit_variance or (deviation * deviation).is_finite())
+  deviation_of(values, origin, half_offset_of(values, origin))
 }
 
 // Returns the lowest value and the highest. -0 counts as below 0, whichever comes first.
@@ -107,6 +129,11 @@ fn deviation_of(values: [F64], origin: F64, half_offset: F64) -> F64 {
 fn half_difference(a: F64, b: F64) -> F64 { 0.5 * a - 0.5 * b }
 
 pub fn Column.mean(self) -> F64 { @restore(0.0) }
+
+// Whether the column varies by too little to be scaled.
+internal fn Column.is_vanishing(self) -> Bool {
+  not @is_constant and @deviation < F64.smallest_normal()
+}
 
 // Whether the column is constant, and `value` differs from that by more than rounding.
 internal fn Column.is_changed_by(self, value: F64) -> Bool {

@@ -49,10 +49,11 @@ test "huge and tiny columns are scaled like any other" {
   expect column.standardize(4.0 * unit).is_near(2.0, 1e-14)
 }
 
-test "a spread that floats can't hold is refused" {
+test "a spread that overflows is refused, and one that's too small for floats vanishes" {
   scaling = each(Scaling.all)
   expect measure("x", [-1.3e308, 1.3e308], scaling) is none
-  expect measure("x", [0.0, 5e-324], scaling) is none
+  expect measured([0.0, 5e-324], scaling).is_vanishing()
+  expect not measured([5e-324, 5e-324], scaling).is_vanishing()
 }
 
 test "values too far apart to subtract are scaled, but can't be left in their own units" {

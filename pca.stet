@@ -134,7 +134,9 @@ pub fn fit(
   claim if is_valid and leave_out > 0 {
     if measure_columns(rows, names, :unit_variance) returns scaled {
       spec wildest = wildness.wildest(rows, scaled, leave_out)
-      succeeds == (fit_whole(without(rows, wildest), names, share, scaling) returns _)
+      succeeds
+          == (is_wide_enough(rows, names.size, scaling)
+            and fit_whole(without(rows, wildest), names, share, scaling) returns _)
         and if succeeds {
           result.left_out == wildest
             and wildness.are_wildest(result.left_out, wildness.of_rows(rows, scaled), leave_out)
@@ -159,7 +161,9 @@ pub fn fit(
   input.check_share(share)
 
   // Wildness is in standard deviations, whatever the model's scaling is.
-  left_out = wildness.wildest(rows, measure_columns(rows, names, :unit_variance), leave_out)
+  scaled = measure_columns(rows, names, :unit_variance)
+  check_vanishing(scaled, scaling)
+  left_out = wildness.wildest(rows, scaled, leave_out)
   Model { ..fit_whole(without(rows, left_out), names, share, scaling), left_out }
 }
 
@@ -206,8 +210,9 @@ fn fit_whole(rows: [List<F64>], names: [Text], share: F64, scaling: Scaling) -> 
     if measure_columns(rows, names, scaling) returns measured {
       columns_fit
         and succeeds
-          == kept_variances(decompose_varying(rows, measured).singulars, rows.size, share)
-            .all(variance => spread.is_normal(variance))
+          == (is_wide_enough(rows, names.size, scaling)
+            and kept_variances(decompose_varying(rows, measured).singulars, rows.size, share)
+              .all(variance => spread.is_normal(variance)))
     } else {
       fails and not columns_fit
     }
@@ -281,6 +286,7 @@ fn fit_whole(rows: [List<F64>], names: [Text], share: F64, scaling: Scaling) -> 
   input.check_share(share)
 
   measured = measure_columns(rows, names, scaling)
+  check_vanishing(measured, scaling)
   svd.Decomposition { singulars, noise } = decompose_varying(rows, measured)
   values = singulars.map(singular => singular.value)
   all_shares = spread.shares_of(singulars)
@@ -332,6 +338,7 @@ fn measure_columns(rows: [List<F64>], names: [Text], scaling: Scaling) -> List<C
     result.size == names.size and every at, column in result {
       column.name == names[at]
         and column.is_constant == constants.is_constant(values_at(rows, at))
+        and column.is_vanishing() == columns.vanishes(values_at(rows, at))
         and if column.is_constant { constants.stands_for(column.mean(), values_at(rows, at)) }
     }
   }
@@ -351,6 +358,21 @@ fn measure_columns(rows: [List<F64>], names: [Text], scaling: Scaling) -> List<C
   }
 
   measured
+}
+
+// Whether no column vanishes, or else the table isn't scaled, and a wider one varies too.
+spec fn is_wide_enough(rows: [List<F64>], width: Int, scaling: Scaling) -> Bool {
+  (every at in 0..width { not columns.vanishes(values_at(rows, at)) })
+    or (scaling is :center_only and any at in 0..width {
+      not constants.is_constant(values_at(rows, at)) and not columns.vanishes(values_at(rows, at))
+    })
+}
+
+// A vanishing column can't be scaled, or have a component. Beside a wider one, it needs neither.
+fn check_vanishing(measured: [Column], scaling: Scaling) fails TableProblem {
+  if not measured.any(column => column.is_vanishing()) { return }
+  has_wider = measured.any(column => not column.is_constant and not column.is_vanishing())
+  if scaling is :unit_variance or not has_wider { fail :spread_out_of_range }
 }
 
 fn values_at(rows: [List<F64>], at: Int) -> List<F64> { rows.map(row => row[at]) }

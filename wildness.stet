@@ -58,8 +58,11 @@ pub fn of_rows(rows: [List<F64>], scaled: [Column]) -> List<F64> {
 }
 
 // Returns the most standard deviations that any of a row's values is from its column's mean.
+// Vanishing columns don't count.
 fn of_row(row: [F64], scaled: [Column]) -> F64 {
-  vectors.largest_magnitude(List.filled_by(scaled.size, at => scaled[at].standardize(row[at])))
+  vectors.largest_magnitude(List.filled_by(scaled.size, at => {
+    if scaled[at].is_vanishing() { 0.0 } else { scaled[at].standardize(row[at]) }
+  }))
 }
 
 // Returns the rows' positions, from the lowest row to the highest. The varying columns come first,
