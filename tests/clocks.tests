@@ -2,7 +2,7 @@
 
 import pca
 import random
-import ./helpers { names_for }
+import ./helpers { Height, Width, dot, names_for, random_table }
 
 const epoch = 1.7e9
 
@@ -26,5 +26,61 @@ test "nor is a row that's 100 standard deviations along three clocks' line" {
   for _ in 0..100 {
     rows = List.filled_by(30, _ => clocks_at(10.0 * rng.normal(), rates))
     expect not pca.fit(rows, names_for(3), 0.95).score(clocks_at(1000.0, rates)).is_poor()
+  }
+}
+
+// Each column is an offset plus a mix of up to three factors, so the rows lie on a line, a plane or
+// a space but for rounding. With a tolerance of 0, the limit is just the allowance for that.
+test "a score flags no row that follows the training rows' true relation, and one well off it" (
+  seed: u32,
+  height: Height,
+  width: Width,
+  scaling: pca.Scaling,
+) {
+  var rng = random.new(seed)
+  rank = rng.between(1, 3)
+  offsets = List.filled_by(width + rank, _ => F64(10.0).powi(rng.below(12)))
+  mixes = List.filled_by(width + rank, at => List.filled_by(rank, factor => {
+    if at % rank == factor { 1.0 + rng.float() } else { 0.1 * rng.float() }
+  }))
+
+  far = each(1.0, 100.0, 1e9)
+  var rows = (List.filled(height + 20, 1.0) + [far]).map(size => {
+    factors = List.filled_by(rank, _ => size * rng.normal())
+    List.filled_by(mixes.size, at => offsets[at] + dot(mixes[at], factors))
+  })
+
+  var row = rows.remove(rows.size - 1)
+  model = pca.fit(rows, names_for(row.size), 0.999999, scaling)
+  expect model.components.size == rank and not model.score(row, 0.0).is_poor()
+
+  row[0] += 0.1 * far
+  expect model.score(row).is_poor()
+}
+
+// The good rows are all at the mean, so the watch's limit is about 0. The rows leave the components
+// in small steps, from well within the allowance to well beyond it.
+test "a score and a watch allow for the same rounding in distance" (
+  seed: u32,
+  height: Height,
+  width: Width,
+  scaling: pca.Scaling,
+) {
+  var rng = random.new(seed)
+  offsets = List.filled_by(width, _ => F64(10.0).powi(rng.below(16)))
+  rows =
+    random_table(seed, height, width).map(row => List.filled_by(width, at => row[at] + offsets[at]))
+  model = pca.fit(rows, names_for(width), 0.8, scaling)
+  watch = model.watch(List.filled(5, model.columns.map(column => column.mean())), 2)
+
+  far = each(1.0, 1e3, 1e9)
+  var row = model.rebuild(model.components.map(kept => far * kept.variance.sqrt() * rng.normal()))
+  at = rng.below(width)
+  for step in 0..60 {
+    row[at] += F64(1e-12).ldexp(step) * far
+    (score, is_over) = (model.score(row, 0.0), watch.check(row).over.has(:distance))
+    margin = (score.distance - watch.limits.distance) / score.limit
+    if margin < 0.999 { expect not is_over }
+    if margin > 1.001 { expect is_over }
   }
 }
