@@ -34,7 +34,7 @@
   - A column's standard deviation is over 1.8e308.
   - A column vanishes, and either the table is scaled or every varying column vanishes.
   - A kept component's variance isn't from 2.2e-308 to 1.8e308. That only happens without scaling, when its standard deviation isn't from about 1.5e-154 to 1.3e154.
-- A score's limit is never below what rounding could explain: 1e-10 of a centered training row's typical length (the root mean square), plus 1e-10 of the centered row's, plus what changing each value by 4.4e-16 of itself could add in the direction that the row is off, for its last digits. These are in the score's units, and leave out constant columns.
+- A score's limit is never below what rounding could explain, which is just what a watch allows for in distance. See "Rounding".
 - A row is `too_large` to score if its distance overflows, or a centered and scaled value or a coordinate does on the way there. A limit stops at the largest float.
 - A score's `changed_constants` are in the table's order.
 
@@ -52,11 +52,13 @@
   - for a short table, the same for its held-out rows;
   - 1e-10 of a centered training row's typical length, times the root of the column's freedom.
 - Each suspect is the first in the table, of those not yet named, whose surprise is at least 0.999999 of the largest that's left.
-- The allowances for rounding have two ingredients, in the distance's units. A row's *noise* is 1e-10 of a centered training row's typical length, plus 1e-10 of the centered row's. Its *last digits* are a change in each value of 4.4e-16 of itself.
-  - The training rows' last digits tilt each component, by 2.2e-16 of a column's mean over the component's standard deviation, up to a thousandth. Multiply each coordinate by that tilt, and take the length of those. Where that's more than the value's own change, it takes its place, except for reach.
-  - A loss counts as 0 if it's within the noise times the root of the column's freedom, plus what the last digits could add to that loss.
-  - A row is over in distance if it's still over once the noise is taken off, and what the last digits could add in the direction that it's off.
-  - It's over in surprise if some column still is once twice its allowance is taken off its loss. That's once for this row, and once for a good row whose loss counted as 0.
-  - It's over in reach if it still is once each coordinate is moved toward 0 by 1e-10 of itself and of its component's standard deviation, a thousandth of the noise, and what the last digits could add to it.
 - A row that's `too_large` to score is too large to explain or check, and so is one whose reach overflows. An explanation is also refused if the surprise or the expected value of a suspect that it lists overflows, or that value does while it's centered and scaled. So a count of 0 may succeed where 1 doesn't. A watch refuses a row whose largest surprise overflows.
 - A watch's refusals are tried in this order: N, the number of good rows, and then each row. A row that can't be measured is refused for that, even if it changes a constant too.
+
+### Rounding
+The allowances have two ingredients, which are in the distance's units, and leave out constant columns. A row's *noise* is 1e-10 of a centered training row's typical length (the root mean square), plus 1e-10 of the centered row's. Its *last digits* are a change in each value of 4.4e-16 of itself.
+- The training rows' last digits tilt each component, by 2.2e-16 of a column's mean over the component's standard deviation, up to a thousandth. Multiply each coordinate by that tilt, and take the length of those. Where that's more than the value's own change, it takes its place, except for reach.
+- The allowance in distance is the noise, plus what the last digits could add in the direction that the row is off. A score's limit is at least that, and a row is over in distance if it's still over once that's taken off.
+- A loss counts as 0 if it's within the noise times the root of the column's freedom, plus what the last digits could add to that loss.
+- A row is over in surprise if some column still is once twice its allowance is taken off its loss. That's once for this row, and once for a good row whose loss counted as 0.
+- It's over in reach if it still is once each coordinate is moved toward 0 by 1e-10 of itself and of its component's standard deviation, a thousandth of the noise, and what the last digits could add to it.

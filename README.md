@@ -159,7 +159,7 @@ These take the rows' wildnesses as given. Working those out is only tested, and 
 - `project`, `rebuild` and `score` refuse input of the wrong size, or with a NaN or an infinity, and refuse anything else only as `too_large`. `score` does that exactly when working out the distance overflows, whatever the tolerance is. When the other two do is only tested, and so is which reason any of them gives for bad input. `project` and `rebuild` return the right number of values.
 - Each of `project`'s coordinates is a component's weights times the row, over the varying columns, as the model centers and scales them. A score's `distance` is the length of what projecting and rebuilding loses from that centered row. The arithmetic of centering, scaling, rebuilding and lengths is only tested.
 - A score's `changed_constants` are just the constant columns in which the row's value and the constant aren't the same but for rounding, in the table's order.
-- A row is poor exactly when it changes a constant or its `distance` is over its `limit`. That limit is the larger of `tolerance` times `baseline_distance`, up to the largest float, and an allowance for rounding. Working out the allowance is only tested, and the proof would allow one of any size. So it's only tested that rounding alone flags nothing, and that the allowance is small enough to let a poor row be flagged.
+- A row is poor exactly when it changes a constant or its `distance` is over its `limit`. That limit is the larger of `tolerance` times `baseline_distance` and an allowance for rounding, up to the largest float. Working out the allowance is only tested, and the proof would allow one of any size. So it's only tested that rounding alone flags nothing, that a watch allows for the same in distance, and that the allowance is small enough to let a poor row be flagged.
 - `poor_rows` gives exactly the rows whose score is poor, once each and in order. It fails only if a row can't be scored, and names such a row.
 
 **Explaining and watching**

@@ -2,10 +2,6 @@
 
 part of pca
 
-// The most that rounding is taken to tilt a component. One that's nothing but last digits may point
-// anywhere, and would otherwise excuse any loss.
-const max_tilt = 1e-3
-
 // A column in which a row is further from its rebuilt self than rounding could explain.
 pub data Suspect {
   column: Text,
@@ -28,7 +24,9 @@ type Examined {
   coordinates: List<F64>,
   reach: F64,
   surprises: List<F64>,  // One for each varying column. It's infinite if it overflows.
+  digits: List<F64>,     // How far its own last digits could have moved each value.
   rounding: Rounding,
+  bounds: List<F64>,
 }
 
 // Says how a row departs from the training rows, and names up to `count` suspects.
@@ -94,9 +92,10 @@ fn Model.examine(self, row: [F64]) -> Examined fails RowProblem {
 
   // Rounding leaves a trace of the components in what's lost, which could outweigh the loss in a
   // column with little freedom. So they're taken out again.
-  lost = refuse_overflow(@lost_from(@lost_from(point)))
-  digits = @last_digits(row).map(digit => 2.0 * digit)
-  rounding = Rounding.new(@directions, @noise_at(point), digits, @tilts_at(coordinates))
+  lost = refuse_overflow(@lost_from(subspace.lost_given(@directions, point, coordinates)))
+  digits = @varying.map(at => @columns[at].last_digits(row[at]))
+  rounding = @rounding_of(row, point, coordinates)
+  bounds = rounding.bounds(@directions)
   surprises = List.filled_by(@varying.size, index => {
     (usual, loss) = (@usual[index], lost[index].abs())
     is_suspect = not usual.is_whole()
@@ -104,28 +103,13 @@ fn Model.examine(self, row: [F64]) -> Examined fails RowProblem {
         @directions,
         index,
         usual.freedom,
+        bounds[index],
         allowance => loss > allowance,
       )
     if is_suspect { loss / usual.loss } else { 0.0 }
   })
 
-  Examined { score, lost, coordinates, reach, surprises, rounding }
-}
-
-// Returns what a last digit of each varying value is worth, centered and scaled.
-fn Model.last_digits(self, row: [F64]) -> List<F64> {
-  @varying.map(at => (F64.epsilon() * row[at] / @columns[at].scale).abs())
-}
-
-// The training rows' last digits tilt the components. Returns how far that could move each value of
-// the row that's rebuilt from these coordinates.
-fn Model.tilts_at(self, coordinates: [F64]) -> List<F64> {
-  deviations = @components.map(component => component.variance.sqrt())
-  @last_digits(@columns.map(column => column.mean())).map(
-    digit => vectors.length(
-      List.filled_by(deviations.size, at => coordinates[at] * min(digit / deviations[at], max_tilt))
-    )
-  )
+  Examined { score, lost, coordinates, reach, surprises, digits, rounding, bounds }
 }
 
 fn Model.reach_of(self, coordinates: [F64]) -> F64 {

@@ -18,6 +18,7 @@ import ./rounding { Rounding }
 import ./selection
 import ./spread
 import ./surprise
+import ./tilt { Tilts }
 import ./weights
 import ./wildness
 
@@ -70,6 +71,7 @@ pub type Model {
   varying: List<Int>,           // The other columns' positions.
   directions: List<List<F64>>,  // Each component's weights in those columns.
   usual: List<surprise.Usual>,  // What rebuilding usually does to each of them.
+  tilts: Tilts,
 }
   claim every at, column in @columns {
     every earlier in 0..at { @columns[earlier].name != column.name }
@@ -313,6 +315,8 @@ fn fit_whole(rows: [List<F64>], names: [Text], share: F64, scaling: Scaling) -> 
   }
 
   usual = surprise.usual_of(directions, losses, noise_distance)
+  digits = varying.map(at => measured[at].last_digit(measured[at].mean()))
+  tilts = Tilts.new(variances.map(variance => variance.sqrt()), digits)
 
   Model {
     left_out: [],
@@ -325,6 +329,7 @@ fn fit_whole(rows: [List<F64>], names: [Text], share: F64, scaling: Scaling) -> 
     varying,
     directions,
     usual,
+    tilts,
   }
 }
 
@@ -605,9 +610,11 @@ pub fn Model.score(self, row: [F64], tolerance: Tolerance = default_tolerance) -
   }
 
   claim if succeeds {
-    result.limit == max(
-      min(tolerance * @baseline_distance, F64.max_value()),
-      @rounding_distance(row, @standardize(row), @lost_from(@standardize(row))),
+    spec point = @standardize(row)
+    spec rounding = @rounding_of(row, point, subspace.coordinates_of(@directions, point))
+    result.limit == min(
+      max(tolerance * @baseline_distance, @distance_allowance(rounding, @lost_from(point))),
+      F64.max_value(),
     )
   }
 
@@ -618,15 +625,16 @@ pub fn Model.score(self, row: [F64], tolerance: Tolerance = default_tolerance) -
 
   input.check_row(row, @columns.size)
   point = @standardize(row)
-  lost = refuse_overflow(@lost_from(point))
+  coordinates = subspace.coordinates_of(@directions, point)
+  lost = refuse_overflow(subspace.lost_given(@directions, point, coordinates))
   distance = vectors.length(lost)
   if not distance.is_finite() { fail :too_large }
 
   // No distance is over the largest float, so stopping there changes no verdict.
-  tolerated = min(tolerance * @baseline_distance, F64.max_value())
-  limit = max(tolerated, @rounding_distance(row, point, lost))
+  allowance = @distance_allowance(@rounding_of(row, point, coordinates), lost)
+  limit = min(max(tolerance * @baseline_distance, allowance), F64.max_value())
   if not limit.is_finite() {
-    panic("the baseline distance and rounding's allowance are finite")
+    panic("the baseline distance and rounding's allowance are numbers")
   }
 
   Score { distance, limit, changed_constants: @changed_constants(row) }
@@ -670,17 +678,21 @@ pub fn Model.poor_rows(
   positions
 }
 
-// The distance that rounding alone could explain, in the model or in the row's own last digits. If
-// the training rows were rebuilt perfectly, this is all that keeps a good row from being flagged.
-fn Model.rounding_distance(self, row: [F64], point: [F64], lost: [F64]) -> F64 {
-  // A column's last digit only counts as far as it could move the row the way that it's off.
-  direction = @direction_of(lost)
-  var last_digits = 0.0
+// Works out what rounding could have done to a row, given its point and that point's coordinates.
+fn Model.rounding_of(self, row: [F64], point: [F64], coordinates: [F64]) -> Rounding {
+  var shifts = @tilts.at(coordinates)
   for index, at in @varying {
-    last_digits += (direction[index] * (F64.epsilon() * row[at] / @columns[at].scale)).abs()
+    shifts[index] = max(shifts[index], @columns[at].last_digits(row[at]))
   }
 
-  @noise_at(point) + 2.0 * last_digits
+  Rounding.new(@noise_at(point), shifts)
+}
+
+// The distance that rounding alone could explain, for a score and a watch alike. If the training
+// rows were rebuilt perfectly, this is all that keeps a good row from being flagged.
+fn Model.distance_allowance(self, rounding: Rounding, lost: [F64]) -> F64 {
+  // A column's last digit only counts as far as it could move the row the way that it's off.
+  rounding.allowance_along(@direction_of(lost))
 }
 
 // How far noise in the model or in the row could move a point.

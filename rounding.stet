@@ -10,25 +10,20 @@ const arithmetic_part = 1e-3
 
 pub type Rounding {
   noise: F64,         // How far noise could have moved the point, in any direction.
-  digits: List<F64>,  // How far its last digits could have moved each value.
-  shifts: List<F64>,  // The same, or how far the components' tilt could have, if that's more.
-  bounds: List<F64>,  // For each column, no less than what all the shifts could add to its loss.
+  shifts: List<F64>,  // How far last digits could have moved each value, its own or by a tilt.
 }
 
-pub fn Rounding.new(
-  directions: [List<F64>],
-  noise: F64,
-  take digits: List<F64>,
-  tilts: [F64],
-) -> Rounding {
-  shifts = List.filled_by(digits.size, at => max(digits[at], tilts[at]))
-  var bounds = copy shifts
+pub fn Rounding.new(noise: F64, take shifts: List<F64>) -> Rounding { Rounding { noise, shifts } }
+
+// Returns, for each column, no less than what all the shifts could add to its loss.
+pub fn Rounding.bounds(self, directions: [List<F64>]) -> List<F64> {
+  var bounds = copy @shifts
   for direction in directions {
-    along = most_along(direction, shifts)
+    along = most_along(direction, @shifts)
     for at, weight in direction { bounds[at] += weight.abs() * along }
   }
 
-  Rounding { noise, digits, shifts, bounds }
+  bounds
 }
 
 // How far rounding could have moved the point off the components, along a unit direction.
@@ -42,13 +37,14 @@ pub fn Rounding.allowance_passes(
   directions: [List<F64>],
   at: Int,
   freedom: F64,
+  bound: F64,
   is_small_enough: fn(F64) -> Bool,
 ) -> Bool {
   noise = @noise * freedom.sqrt()
 
   // Its bounds nearly always decide, which saves a pass over all the weights for each column.
   if not is_small_enough(noise + freedom * @shifts[at]) { return false }
-  is_small_enough(noise + @bounds[at]) or is_small_enough(noise + @most_lost(directions, at))
+  is_small_enough(noise + bound) or is_small_enough(noise + @most_lost(directions, at))
 }
 
 // A last digit only counts as far as it moves this column's loss, so a coarse one hides no others.
@@ -59,11 +55,18 @@ fn Rounding.most_lost(self, directions: [List<F64>], at: Int) -> F64 {
 }
 
 // Returns the least size that a coordinate could have without rounding, given its component's
-// direction and standard deviation. The tilt doesn't count, since the good rows have it too.
-pub fn Rounding.least_size(self, coordinate: F64, direction: [F64], deviation: F64) -> F64 {
+// direction and standard deviation, and what the row's own last digits could change. The tilt
+// doesn't count, since the good rows have it too.
+pub fn Rounding.least_size(
+  self,
+  coordinate: F64,
+  direction: [F64],
+  deviation: F64,
+  digits: [F64],
+) -> F64 {
   allowance = svd.noise_ratio * (coordinate.abs() + deviation)
     + arithmetic_part * @noise
-    + most_along(direction, @digits)
+    + most_along(direction, digits)
   max(coordinate.abs() - allowance, 0.0)
 }
 

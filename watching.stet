@@ -173,13 +173,18 @@ fn Model.is_over(self, examined: Examined, measure: Measure, limit: F64) -> Bool
 }
 
 fn Model.least_distance(self, examined: Examined) -> F64 {
-  examined.score.distance - examined.rounding.allowance_along(@direction_of(examined.lost))
+  examined.score.distance - @distance_allowance(examined.rounding, examined.lost)
 }
 
 fn Model.least_reach(self, examined: Examined) -> F64 {
   @reach_of(List.filled_by(@components.size, at => {
     deviation = @components[at].variance.sqrt()
-    examined.rounding.least_size(examined.coordinates[at], @directions[at], deviation)
+    examined.rounding.least_size(
+      examined.coordinates[at],
+      @directions[at],
+      deviation,
+      examined.digits,
+    )
   }))
 }
 
@@ -187,9 +192,15 @@ fn Model.is_too_surprising(self, examined: Examined, index: Int, limit: F64) -> 
   usual = @usual[index]
 
   // It's allowed once for this row, and once for a good row whose loss counted as 0.
-  examined.rounding.allowance_passes(@directions, index, usual.freedom, allowance => {
-    examined.surprises[index] - 2.0 * allowance / usual.loss > limit
-  })
+  examined.rounding.allowance_passes(
+    @directions,
+    index,
+    usual.freedom,
+    examined.bounds[index],
+    allowance => {
+      examined.surprises[index] - 2.0 * allowance / usual.loss > limit
+    },
+  )
 }
 
 // Examines a row whose largest surprise is needed, and so mustn't overflow.

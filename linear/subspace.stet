@@ -19,7 +19,12 @@ pub fn lost_from(directions: [List<F64>], point: [F64]) -> List<F64> {
   claim result.size == point.size
   claim every at, difference in result { identical(difference, rebuilt[at] - point[at]) }
 
-  var lost = point_at(directions, coordinates_of(directions, point), point.size)
+  lost_given(directions, point, coordinates_of(directions, point))
+}
+
+// The same, for a caller that has the point's coordinates already.
+pub fn lost_given(directions: [List<F64>], point: [F64], coordinates: [F64]) -> List<F64> {
+  var lost = point_at(directions, coordinates, point.size)
   vectors.add_scaled(edit lost, point, -1.0)
   lost
 }
