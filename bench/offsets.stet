@@ -31,12 +31,12 @@ fn clocks(height: Int, width: Int, jitter: F64) -> List<List<F64>> {
 }
 
 // Each column is a fixed mix of three hidden factors, plus its own noise.
-fn sensors(height: Int, width: Int, unit: F64) -> List<List<F64>> {
+fn sensors(height: Int, width: Int, unit: F64, noise: F64) -> List<List<F64>> {
   var rng = random.new(1)
   mixes = List.filled_by(width, _ => List.filled_by(3, _ => rng.normal()))
   List.filled_by(height, _ => {
     factors = List.filled_by(3, _ => rng.normal())
-    mixes.map(mix => unit * (math.dot(mix, factors) + rng.normal()))
+    mixes.map(mix => unit * math.dot(mix, factors) + noise * rng.normal())
   })
 }
 
@@ -77,6 +77,15 @@ fn try_table(rows: [List<F64>], height: Int, share: F64, fault: F64) {
 }
 
 fn main() {
-  try_table(sensors(56, 20_000, 1e-5), 50, 0.95, 0.001)
+  // The noise goes from under a last digit, which is 2.4e-7, to far over it.
+  for (height, width) in [(1000, 60), (30, 300), (12, 3000)] {
+    for noise in [1e-7, 1e-6, 1e-5, 1e-4, 1e-2] {
+      for share in [0.5, 0.9] {
+        try_table(sensors(height + 6, width, 1e-4, noise), height, share, 0.01 + 100.0 * noise)
+      }
+    }
+  }
+
+  try_table(sensors(56, 20_000, 1e-5, 1e-5), 50, 0.95, 0.001)
   try_table(clocks(600, 5000, 0.001), 300, 1.0, 0.02)
 }

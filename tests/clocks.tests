@@ -2,7 +2,7 @@
 
 import pca
 import random
-import ./helpers { Height, Width, dot, names_for, random_table }
+import ./helpers { Height, Source, Width, dot, names_for, random_table }
 
 const epoch = 1.7e9
 
@@ -83,4 +83,52 @@ test "a score and a watch allow for the same rounding in distance" (
     if margin < 0.999 { expect not is_over }
     if margin > 1.001 { expect is_over }
   }
+}
+
+type Wide = Int where 10 <= it <= 150
+
+// Each value is moved by a last digit or two, in whichever direction adds to one column's loss.
+test "in a wide table, the worst of last digits make no suspect and raise no alarm" (
+  seed: u32,
+  height: Height,
+  width: Wide,
+  scaling: pca.Scaling,
+) {
+  var rng = random.new(seed), source = Source.new(seed, width)
+  powers = each(1, 4, 13)
+  offsets = List.filled_by(width, _ => 1e12 * F64(0.1).powi(rng.below(powers)))
+  rows = source.draw(height).map(row => List.filled_by(width, at => offsets[at] + row[at]))
+  model = pca.fit(rows, names_for(width), each(0.5, 1.0), scaling)
+  rebuilt = model.rebuild(model.components.map(_ => rng.normal()))
+
+  target = rng.below(width)
+  worst = List.filled_by(width, at => {
+    pull = model.components.sum(kept => kept.weights[at] * kept.weights[target])
+    rebuilt[at] + (F64.epsilon() * rebuilt[at]).copysign(if at == target { -1.0 } else { pull })
+  })
+
+  expect model.explain(worst, 1).suspects.is_empty()
+  expect not model.watch(List.filled(5, rebuilt), 2).check(worst).is_alarm()
+}
+
+// The components mix the fine columns with the coarse ones, whose last digits are 0.125. But the
+// model rebuilds each kind from its own, so those digits move no fine column's loss.
+test "in a wide table, a coarse column hides no fault in the others, and nor do a few" (
+  seed: u32,
+  width: Wide,
+  scaling: pca.Scaling,
+) {
+  var rng = random.new(seed)
+  coarse = rng.sample(List.filled_by(width, at => at), each(1, 2, 5))
+  rows = List.filled_by(46, at => List.filled_by(width, column => {
+    if coarse.has(column) { 1e15 + F64(at + 9 * (at % 3)) } else { F64(at * (1 + column % 3)) }
+  }))
+
+  model = pca.fit(rows[..40], names_for(width), 1.0, scaling)
+  fine = List.filled_by(width, at => at).filter(at => not coarse.has(at))
+  at = fine[rng.below(fine.size)]
+  var broken = copy rows[45]
+  broken[at] += 1e-5
+  expect model.explain(broken, 1).suspects.map(suspect => suspect.column) == ["c{at}"]
+  expect model.watch(rows[40..45], 2).check(broken).over.has(:surprise)
 }
