@@ -9,7 +9,7 @@
 6. A row that the model can't rebuild is flagged, and rounding alone never gets one flagged.
 7. Bad input is refused with a reason. I never get a NaN or an infinity in place of an answer.
 8. At most one in N of the good rows that I gave a watch raises an alarm, and a larger N never adds an alarm.
-9. Rounding alone never raises an alarm or makes a suspect.
+9. Rounding alone never raises an alarm or makes a suspect, and one coarse column never hides a fault in the others.
 10. A model that leaves rows out is exactly the one that I'd get by deleting the listed rows myself.
 11. Just as many rows are left out as I asked, and none that stays is wilder than one that went, unless they tie.
 12. Without scaling, a column that's too narrow to matter never costs me the model of the others.
@@ -21,6 +21,7 @@
   2. Deal them into three groups in turn. Equal rows go together, in one turn, unless there are only two different rows. Then they're dealt one by one.
   3. For each group, center the other two on their own mean, without scaling them again. Take as many of their leading directions as the model kept, or all that aren't noise if there are fewer. Measure how far each of the group's rows is from what that mean and those directions rebuild.
   4. `baseline_distance` is the root mean square of all the rows' distances, or `typical_distance` if that's larger.
+- A common offset at most triples the time to make a watch, or to check or explain a row.
 - A short table may take five times as long to fit as an ordinary table of its size.
 - Variances and standard deviations are the sample ones, which divide by one less than the number of rows.
 - Components that fall short of the requested share by 1e-12 or less count as reaching it, so that rounding doesn't add one. A share of 1 gets no such slack.
@@ -59,6 +60,8 @@
 The allowances have two ingredients, which are in the distance's units, and leave out constant columns. A row's *noise* is 1e-10 of a centered training row's typical length (the root mean square), plus 1e-10 of the centered row's. Its *last digits* are a change in each value of 4.4e-16 of itself.
 - The training rows' last digits tilt each component, by 2.2e-16 of a column's mean over the component's standard deviation, up to a thousandth. Multiply each coordinate by that tilt, and take the length of those. Where that's more than the value's own change, it takes its place, except for reach.
 - The allowance in distance is the noise, plus what the last digits could add in the direction that the row is off. A score's limit is at least that, and a row is over in distance if it's still over once that's taken off.
-- A loss counts as 0 if it's within the noise times the root of the column's freedom, plus what the last digits could add to that loss.
+- A loss counts as 0 if it's within the noise times the root of the column's freedom, plus what the last digits could add to that loss. That's exact for the column's own digits, and for those of the 16 columns whose means have the coarsest, in the distance's units. For all the rest together, it's the smaller of two bounds, which are never too low:
+  - Over the components, add up the size of the column's weight times the most that those digits could add to the coordinate.
+  - With f for the column's freedom, multiply the length of those digits by the root of f(1 - f).
 - A row is over in surprise if some column still is once twice its allowance is taken off its loss. That's once for this row, and once for a good row whose loss counted as 0.
 - It's over in reach if it still is once each coordinate is moved toward 0 by 1e-10 of itself and of its component's standard deviation, a thousandth of the noise, and what the last digits could add to it.

@@ -119,6 +119,8 @@ With n good rows and a rate of one in N, each limit is the k-th largest of their
 
 A row's suspects are the columns whose surprise is above 0, largest first. Even a good row has some, so look at how large the surprise is. A suspect's expected value is the one that makes the distance least while the other columns stay as they are. A column that the components rebuild whole is never a suspect, so a fault there only shows in the reach.
 
+A loss that the values' last digits could explain makes no suspect. With more than 16 varying columns, that allowance is a little rough, and errs toward no suspect. If more than 16 are far coarser than the rest, as times in nanoseconds can be, they may excuse a fault the size of their last digits in a fine column. Subtract their common part first.
+
 ## Speed
 
 The singular value decomposition is a pivoted QR followed by Jacobi rotations, on one core. It takes about a second for 100,000 rows of 100 columns, 9 seconds for 300 rows of 20,000, and 11 seconds for 1,000 of 1,000. The time grows with the longer side times the square of the shorter. bench/main.stet times any size.
@@ -127,7 +129,7 @@ The last two are short tables, which take three more decompositions, and so abou
 
 Leaving rows out takes another pass over the table, a sort and a copy of it, whatever the count. That adds about half a second for 100,000 rows of 100 columns, and under a second for a million rows of 3. A count of 0 adds nothing.
 
-`strongest_columns` takes time for `count` times the number of columns, so ranking all of 80,000 takes a few seconds. `explain` ranks 20,000 suspects in about a hundredth of a second. Checking a row against a watch takes about four to six times as long as scoring it.
+`strongest_columns` takes time for `count` times the number of columns, so ranking all of 80,000 takes a few seconds. `explain` ranks 20,000 suspects in about a hundredth of a second. Checking a row against a watch takes about three times as long as scoring it, however large and close the values are. bench/offsets.stet times that.
 
 ## What's proved, and what's tested
 

@@ -26,7 +26,7 @@ type Examined {
   surprises: List<F64>,  // One for each varying column. It's infinite if it overflows.
   digits: List<F64>,     // How far its own last digits could have moved each value.
   rounding: Rounding,
-  bounds: List<F64>,
+  allowances: List<F64>,  // What rounding could add to each column's loss.
 }
 
 // Says how a row departs from the training rows, and names up to `count` suspects.
@@ -95,21 +95,13 @@ fn Model.examine(self, row: [F64]) -> Examined fails RowProblem {
   lost = refuse_overflow(@lost_from(subspace.lost_given(@directions, point, coordinates)))
   digits = @varying.map(at => @columns[at].last_digits(row[at]))
   rounding = @rounding_of(row, point, coordinates)
-  bounds = rounding.bounds(@directions)
+  allowances = rounding.loss_allowances(@directions, @coarse, @usual)
   surprises = List.filled_by(@varying.size, index => {
     (usual, loss) = (@usual[index], lost[index].abs())
-    is_suspect = not usual.is_whole()
-      and rounding.allowance_passes(
-        @directions,
-        index,
-        usual.freedom,
-        bounds[index],
-        allowance => loss > allowance,
-      )
-    if is_suspect { loss / usual.loss } else { 0.0 }
+    if not usual.is_whole() and loss > allowances[index] { loss / usual.loss } else { 0.0 }
   })
 
-  Examined { score, lost, coordinates, reach, surprises, digits, rounding, bounds }
+  Examined { score, lost, coordinates, reach, surprises, digits, rounding, allowances }
 }
 
 fn Model.reach_of(self, coordinates: [F64]) -> F64 {

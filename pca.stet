@@ -14,7 +14,7 @@ import ./linear/svd
 import ./linear/vectors
 import ./ranking
 import ./rate
-import ./rounding { Rounding }
+import ./rounding { Coarse, Rounding, coarsest }
 import ./selection
 import ./spread
 import ./surprise
@@ -72,6 +72,7 @@ pub type Model {
   directions: List<List<F64>>,  // Each component's weights in those columns.
   usual: List<surprise.Usual>,  // What rebuilding usually does to each of them.
   tilts: Tilts,
+  coarse: List<Coarse>,
 }
   claim every at, column in @columns {
     every earlier in 0..at { @columns[earlier].name != column.name }
@@ -317,6 +318,7 @@ fn fit_whole(rows: [List<F64>], names: [Text], share: F64, scaling: Scaling) -> 
   usual = surprise.usual_of(directions, losses, noise_distance)
   digits = varying.map(at => measured[at].last_digit(measured[at].mean()))
   tilts = Tilts.new(variances.map(variance => variance.sqrt()), digits)
+  coarse = coarsest(directions, digits)
 
   Model {
     left_out: [],
@@ -330,6 +332,7 @@ fn fit_whole(rows: [List<F64>], names: [Text], share: F64, scaling: Scaling) -> 
     directions,
     usual,
     tilts,
+    coarse,
   }
 }
 

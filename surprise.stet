@@ -42,3 +42,7 @@ pub fn training_losses(dropped: [svd.Singular], row_count: Size, width: Size) ->
 }
 
 pub fn Usual.is_whole(self) -> Bool { @freedom <= whole_freedom }
+
+// The most that the column loses when the others change by a length of 1. The freedom's last digit
+// is added, since it rounds to 1 where the weights are small.
+pub fn Usual.coupling(self) -> F64 { (@freedom * (1.0 - @freedom + F64.epsilon())).sqrt() }

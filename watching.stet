@@ -189,18 +189,8 @@ fn Model.least_reach(self, examined: Examined) -> F64 {
 }
 
 fn Model.is_too_surprising(self, examined: Examined, index: Int, limit: F64) -> Bool {
-  usual = @usual[index]
-
   // It's allowed once for this row, and once for a good row whose loss counted as 0.
-  examined.rounding.allowance_passes(
-    @directions,
-    index,
-    usual.freedom,
-    examined.bounds[index],
-    allowance => {
-      examined.surprises[index] - 2.0 * allowance / usual.loss > limit
-    },
-  )
+  examined.surprises[index] - 2.0 * examined.allowances[index] / @usual[index].loss > limit
 }
 
 // Examines a row whose largest surprise is needed, and so mustn't overflow.
