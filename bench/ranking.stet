@@ -1,0 +1,50 @@
+// Checks that ranking all of a very wide table's columns takes a few seconds at most.
+
+import pca
+import random
+
+const height = 12
+const width = 500_000
+const time_limit = 5s
+
+type Wrong { what: Text }
+
+Wrong is Shown {
+  fn text(self) -> Text { @what }
+}
+
+fn timed<T: Owned>(what: Str, call: fn() -> T fails pca.RowProblem) -> T {
+  start = Clock.monotonic()
+  answer = call()
+  time = Clock.monotonic() - start
+  Console.print("  {what} in {time}")
+  if time > time_limit { fail Wrong { what: "that's over {time_limit}" } }
+  answer
+}
+
+// Returns the first component's columns, strongest first.
+fn try_table(kind: Str, rows: [List<F64>], names: [Text]) -> List<Text> {
+  Console.print("{rows.size} x {names.size}, {kind}:")
+  model = pca.fit(rows, names, 0.9)
+  strongest = timed("columns ranked", () => model.strongest_columns(0, width))
+  if strongest.size != width { fail Wrong { what: "a column is missing" } }
+  strongest.map(loading => loading.column)
+}
+
+// Each column is a multiple of one and the same.
+fn multiples(factors: [F64]) -> List<List<F64>> {
+  List.filled_by(height, row => factors.map(factor => factor * F64(row)))
+}
+
+fn main() {
+  var rng = random.new(1)
+  names = List.filled_by(width, at => "c{at}")
+  _ = try_table(
+    "noise",
+    List.filled_by(height, _ => List.filled_by(width, _ => rng.normal())),
+    names,
+  )
+  if try_table("copies", multiples(List.filled(width, 1.0)), names) != names {
+    fail Wrong { what: "ties aren't in the table's order" }
+  }
+}
