@@ -1,4 +1,5 @@
-// Checks that ranking all of a very wide table's columns takes a few seconds at most.
+// Checks that ranking all of a very wide table's columns takes a few seconds at most, whether by
+// weight or by surprise, and however they tie.
 
 import pca
 import random
@@ -28,6 +29,10 @@ fn try_table(kind: Str, rows: [List<F64>], names: [Text]) -> List<Text> {
   model = pca.fit(rows, names, 0.9)
   strongest = timed("columns ranked", () => model.strongest_columns(0, width))
   if strongest.size != width { fail Wrong { what: "a column is missing" } }
+
+  row = List.filled_by(width, at => F64(at % 1000))
+  suspects = timed("suspects ranked", () => model.explain(row, width).suspects)
+  if suspects.size < width / 2 { fail Wrong { what: "too few suspects were ranked" } }
   strongest.map(loading => loading.column)
 }
 
@@ -39,6 +44,20 @@ fn multiples(factors: [F64]) -> List<List<F64>> {
 fn main() {
   var rng = random.new(1)
   names = List.filled_by(width, at => "c{at}")
+
+  // Each weight ties with the 100 or so after it, but is weaker than the rest of those.
+  _ = try_table(
+    "a chain of ties",
+    multiples(List.filled_by(width, at => 1.0 + 7e-9 * F64(at))),
+    names,
+  )
+
+  // All but the first are within 1e-9 of 0.
+  faint = List.filled_by(width, at => if at == 0 { 1.0 } else { 1e-9 * rng.float() })
+  if try_table("faint columns", multiples(faint), names) != names {
+    fail Wrong { what: "ties aren't in the table's order" }
+  }
+
   _ = try_table(
     "noise",
     List.filled_by(height, _ => List.filled_by(width, _ => rng.normal())),
