@@ -129,7 +129,7 @@ The last two are short tables, which take three more decompositions, and so abou
 
 Leaving rows out takes another pass over the table, a sort and a copy of it, whatever the count. That adds about half a second for 100,000 rows of 100 columns, and under a second for a million rows of 3. A count of 0 adds nothing.
 
-`strongest_columns` takes time for `count` times the number of columns, so ranking all of 80,000 takes a few seconds. `explain` ranks 20,000 suspects in about a hundredth of a second. Checking a row against a watch takes about three times as long as scoring it, however large and close the values are. bench/offsets.stet times that.
+`strongest_columns` ranks all of 500,000 columns in about half a second, and `explain` ranks as many suspects in about the same. Checking a row against a watch takes about three times as long as scoring it, however large and close the values are. bench/offsets.stet times that.
 
 ## What's proved, and what's tested
 

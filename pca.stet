@@ -498,8 +498,7 @@ pub fn Model.strongest_columns(self, index: Size, count: Size) -> List<Loading> 
     }
   }
 
-  varying = varying_positions(@columns)
-  strengths = varying.map(at => @components[index].weights[at])
+  (varying, strengths) = (@varying[..], @directions[index][..])
   ranked = weights.rank(strengths, count)
   named = ranked.map(i => Loading { column: @columns[varying[i]].name, weight: strengths[i] })
   prove every place in 0..named.size {

@@ -1,11 +1,14 @@
 // Finds the largest of a list's values, again and again as they're cleared, without a search of the
 // whole list each time.
 
+// What a cleared value becomes. It's below all the others, even those that are 0.
+pub const cleared = -1.0
+
 // A binary tree in a list. Node 1 is the root, and holds the larger of nodes 2 and 3, and so on.
-// The last level holds the values, and is filled up with 0s.
+// The last level holds the values, and is filled up with cleared ones.
 pub type Peaks { depth: Size, nodes: List<F64> }
   claim @depth <= 60 and @nodes.size == 2 * (1 << @depth)
-  claim every peak in @nodes { peak >= 0.0 }
+  claim every peak in @nodes { peak >= cleared }
   claim every node in 1..@nodes.size / 2 { is_peak(@nodes, node) }
 
 spec fn is_peak(nodes: [F64], node: Int) -> Bool {
@@ -20,15 +23,15 @@ pub fn Peaks.new(values: [F64]) -> Peaks {
   proved require every value in values { value >= 0.0 }
 
   claim result.values().size >= values.size and every at, value in result.values() {
-    value == if at < values.size { values[at] } else { 0.0 }
+    value == if at < values.size { values[at] } else { cleared }
   }
 
   depth = values.size.bit_width()
   width = 1 << depth
-  var nodes = List.filled(2 * width, 0.0)
+  var nodes = List.filled(2 * width, cleared)
   for at, value in values { nodes[width + at] = value }
   for node in reverse 1..width {
-    invariant every peak in nodes { peak >= 0.0 }
+    invariant every peak in nodes { peak >= cleared }
     invariant every done in node..width { is_peak(nodes, done) }
 
     nodes[node] = max(nodes[2 * node], nodes[2 * node + 1])
@@ -73,16 +76,15 @@ pub fn Peaks.first_reaching(self, floor: F64) -> Int {
   node - @width()
 }
 
-// Sets the value at `at` to 0.
 pub fn Peaks.clear(edit self, at: Int) {
   proved require 0 <= at < @values().size
 
   claim @values().size == (old self).values().size and every other, value in @values() {
-    value == if other == at { 0.0 } else { (old self).values()[other] }
+    value == if other == at { cleared } else { (old self).values()[other] }
   }
 
   var node = @width() + at
-  @nodes[node] = 0.0
+  @nodes[node] = cleared
   while node > 1 {
     invariant every other in 1..@nodes.size / 2 { other == node / 2 or is_peak(@nodes, other) }
 

@@ -1,4 +1,4 @@
-expect Peaks.new([]).largest() == 0.0
+expect Peaks.new([]).largest() == cleared
 
 test "the answers are those of a plain search, as the values are cleared" (steps: List<u8>) {
   var values = steps.map(step => F64(step % 16))
@@ -9,6 +9,6 @@ test "the answers are those of a plain search, as the values are cleared" (steps
     at = peaks.first_reaching(floor)
     expect peaks.largest() == largest and at == values.find_where(value => value >= floor)
     peaks.clear(at)
-    values[at] = 0.0
+    values[at] = cleared
   }
 }

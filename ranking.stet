@@ -1,6 +1,6 @@
 // Ranks values from the largest down, so that rounding isn't what breaks a tie.
 
-import ./peaks { Peaks }
+import ./peaks { Peaks, cleared }
 
 // A value that's within this fraction of another ties with it.
 const tie_ratio = 1e-6
@@ -40,13 +40,13 @@ pub fn rank(values: [F64], count: Size) -> List<Int> {
   var left = Peaks.new(values), ranked = List<Int>()
   while ranked.size < count {
     invariant left.values().size >= values.size and every at, value in left.values() {
-      value == if at >= values.size or ranked.has(at) { 0.0 } else { values[at] }
+      value == if at >= values.size or ranked.has(at) { cleared } else { values[at] }
     }
 
     invariant every place, at in ranked { is_next(values, ranked[..place], at) }
 
     largest = left.largest()
-    if largest == 0.0 { break }
+    if largest <= 0.0 { break }
     proof tie_is_within(largest)
     at = left.first_reaching((1.0 - tie_ratio) * largest)
     prove every other in 0..values.size { not beats(left.values()[other], values[at]) } by {
@@ -71,7 +71,7 @@ pub proof fn tie_is_within(largest: F64) {
 }
 
 proof fn tie_grows(small: F64, large: F64) {
-  require 0.0 <= small <= large
+  require small <= large
   claim (1.0 - tie_ratio) * small <= (1.0 - tie_ratio) * large
 }
 

@@ -1,6 +1,7 @@
 // Ranks a component's weights by strength, and fixes its sign.
 
 import ./linear/vectors
+import ./peaks { Peaks, cleared }
 
 // Weights whose sizes differ by no more than this are tied. Ties are common, since two scaled
 // columns always get weights of the same size, and rounding mustn't be what breaks them.
@@ -51,35 +52,45 @@ fn strongest(weights: [F64]) -> Size {
 // Returns the positions of the `count` strongest weights, strongest first, or of all of them if
 // there are fewer.
 pub fn rank(weights: [F64], count: Size) -> List<Int> {
+  proved require every weight in weights { -1.0 <= weight <= 1.0 }
+
   claim result.size == min(count, weights.size)
   claim every place, at in result { is_next(weights, result[..place], at) }
 
-  var positions = List.filled_by(weights.size, i => i), unranked = copy weights
-  var ranked = List<Int>()
+  var left = Peaks.new(weights.map(weight => weight.abs())), ranked = List<Int>()
   for done in 0..min(count, weights.size) {
     invariant ranked.size == done
-      and positions.size == weights.size - done
-      and unranked.size == positions.size
-    invariant every i, position in positions {
-      0 <= position < weights.size
-        and identical(unranked[i], weights[position])
-        and not ranked.has(position)
+    invariant left.values().size >= weights.size and every at, size in left.values() {
+      size == if at >= weights.size or ranked.has(at) { cleared } else { weights[at].abs() }
     }
 
-    invariant every i, position in positions {
-      every j in 0..i { positions[j] < position }
+    invariant every place, at in ranked { is_next(weights, ranked[..place], at) }
+
+    proof one_is_left(ranked, weights.size)
+    largest = left.largest()
+    prove any other in 0..weights.size { not ranked.has(other) and weights[other].abs() == largest }
+    prove cleared < largest - tie_slack <= largest
+    at = left.first_reaching(largest - tie_slack)
+    prove at < weights.size and not ranked.has(at)
+    prove every other in 0..weights.size {
+      ranked.has(other) or matches(weights[at], weights[other])
+    } by {
+      if not ranked.has(other) { prove weights[other].abs() <= largest }
     }
 
-    invariant every position in 0..weights.size { ranked.has(position) or positions.has(position) }
-    invariant every place, position in ranked { is_next(weights, ranked[..place], position) }
-
-    at = strongest(unranked)
-    prove is_next(weights, ranked, positions[at])
-    _ = unranked.remove(at)
-    ranked.push(positions.remove(at))
+    prove is_next(weights, ranked, at)
+    ranked.push(at)
+    left.clear(at)
   }
 
   ranked
+}
+
+proof fn one_is_left(ranked: [Int], size: Int) {
+  require ranked.size < size
+  claim any at in 0..size { not ranked.has(at) }
+
+  if every at in 0..size { ranked.has(at) } { pigeonhole(range_list(0, size), at => at, ranked) }
 }
 
 // A direction and its opposite explain the same variation. This returns the one whose strongest
