@@ -2,11 +2,12 @@
 
 import pca
 import random
-import ./helpers { dot, names_for }
+import ./helpers { Height, Width, names_for }
 
 fn typical_of_scores(model: pca.Model, rows: [List<F64>]) -> F64 {
-  distances = rows.map(row => model.score(row).distance)
-  (dot(distances, distances) / F64(rows.size)).sqrt()
+  var length = 0.0
+  for row in rows { length = length.hypot(model.score(row).distance) }
+  length / F64(rows.size).sqrt()
 }
 
 test "rows that are all 0.5 away are typically 0.5 away" {
@@ -23,4 +24,25 @@ test "64-bit ids don't hide a reading's noise" (seed: u32) {
   model = pca.fit(rows, names_for(2), 0.95)
   expected = typical_of_scores(model, rows)
   expect expected.is_near(1.0, 0.5) and model.typical_distance.is_near(expected, 0.01 * expected)
+}
+
+// The table may be long, short, or wider than it's tall. The wide column is from 100 to 1e450 times
+// as wide as the rest.
+test "the typical distance is that of the rows' own scores, however much wider one column is" (
+  seed: u32,
+  height: Height,
+  width: Width,
+) {
+  var rng = random.new(seed)
+  (most, row_count) = (each(12, 150), each(height + 1, 10 * height))
+  (wide, narrow) = (F64(10.0).powi(rng.between(2, most)), F64(0.1).powi(rng.below(2 * most)))
+  wide_at = rng.below(width + 1)
+  rows = List.filled_by(row_count, row => List.filled_by(width + 1, at => {
+    if at == wide_at { wide * (F64(row) + rng.float()) } else { narrow * rng.normal() }
+  }))
+
+  model = pca.fit(rows, names_for(width + 1), 0.9)
+  expected = typical_of_scores(model, rows)
+  expect model.typical_distance.is_near(expected, 1e-3 * expected)
+  expect model.baseline_distance >= model.typical_distance
 }
