@@ -127,6 +127,8 @@ The singular value decomposition is a pivoted QR followed by Jacobi rotations, o
 
 The last two are short tables, which take three more decompositions, and so about two to four times as long as one. The factor can be larger for columns that are exactly unrelated, whose first decomposition is unusually quick.
 
+If the columns' widths differ by over a thousand times, and nothing but rounding noise is dropped, `typical_distance` takes a pass over the rows. That can add half to a fit's time.
+
 Leaving rows out takes another pass over the table, a sort and a copy of it, whatever the count. That adds about half a second for 100,000 rows of 100 columns, and under a second for a million rows of 3. A count of 0 adds nothing.
 
 `strongest_columns` ranks all of 500,000 columns in about half a second, and `explain` ranks as many suspects in about the same. Checking a row against a watch takes about three times as long as scoring it, however large and close the values are. bench/offsets.stet times that.

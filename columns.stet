@@ -99,6 +99,18 @@ spec fn sample_deviation(values: [F64]) -> F64 {
   deviation_of(values, origin, half_offset_of(values, origin))
 }
 
+// Whether some of the varying columns are over a thousand times as wide as others, once scaled.
+internal fn are_uneven(measured: [Column]) -> Bool {
+  widths = measured.filter_map(column => if column.is_constant {
+    none
+  } else {
+    column.deviation / column.scale
+  })
+
+  widest = vectors.largest_magnitude(widths)
+  widths.any(width => width < 1e-3 * widest)
+}
+
 // Returns the lowest value and the highest. -0 counts as below 0, whichever comes first.
 fn range_of(values: [F64]) -> (F64, F64) {
   claim if every value in values { value.is_finite() } {

@@ -305,7 +305,16 @@ fn fit_whole(rows: [List<F64>], names: [Text], share: F64, scaling: Scaling) -> 
 
   varying = varying_positions(measured)
   directions = components.map(component => varying.map(at => component.weights[at]))
-  typical_distance = vectors.length(values[kept..]).hypot(noise) / F64(rows.size).sqrt()
+
+  // The decomposition is only exact to the widest column's last digits. If all that it dropped is
+  // noise, a far narrower column's losses may be under those, so the rows are measured one by one.
+  is_too_fine = kept == singulars.size and kept < varying.size and columns.are_uneven(measured)
+  typical_distance = if is_too_fine {
+    typical_distance_of(rows, measured, directions)
+  } else {
+    vectors.length(values[kept..]).hypot(noise) / F64(rows.size).sqrt()
+  }
+
   noise_distance = svd.noise_ratio * vectors.length(values) / F64(rows.size).sqrt()
   var baseline_distance = typical_distance
   var losses = surprise.training_losses(singulars[kept..], rows.size, varying.size)
@@ -400,6 +409,17 @@ fn sorted_points(rows: [List<F64>], measured: [Column]) -> List<List<F64>> {
   var points = rows.map(row => varying.map(at => measured[at].standardize(row[at]) + 0.0))
   points.sort()
   points
+}
+
+// Returns the root mean square of the rows' distances, each as a score measures it.
+fn typical_distance_of(rows: [List<F64>], measured: [Column], directions: [List<F64>]) -> F64 {
+  varying = varying_positions(measured)
+  distances = rows.map(row => {
+    point = varying.map(at => measured[at].standardize(row[at]))
+    vectors.length(subspace.lost_from(directions, point))
+  })
+
+  vectors.root_mean_square(distances, F64(rows.size))
 }
 
 // Returns the variances of the fewest leading directions that reach `share`.
