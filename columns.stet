@@ -101,12 +101,8 @@ spec fn sample_deviation(values: [F64]) -> F64 {
 
 // Whether some of the varying columns are over a thousand times as wide as others, once scaled.
 internal fn are_uneven(measured: [Column]) -> Bool {
-  widths = measured.filter_map(column => if column.is_constant {
-    none
-  } else {
-    column.deviation / column.scale
-  })
-
+  widths =
+    measured.filter(column => not column.is_constant).map(column => column.deviation / column.scale)
   widest = vectors.largest_magnitude(widths)
   widths.any(width => width < 1e-3 * widest)
 }
@@ -164,7 +160,7 @@ internal fn Column.standardize(self, value: F64) -> F64 {
 internal fn Column.last_digit(self, value: F64) -> F64 { (F64.epsilon() * value / @scale).abs() }
 
 // Returns how far rounding could have moved a new row's value, once it's scaled.
-internal fn Column.last_digits(self, value: F64) -> F64 { 2.0 * @last_digit(value) }
+internal fn Column.most_rounding(self, value: F64) -> F64 { 2.0 * @last_digit(value) }
 
 // Undoes `standardize`. A constant column gives back its constant.
 internal fn Column.restore(self, standardized: F64) -> F64 {

@@ -93,7 +93,7 @@ fn Model.examine(self, row: [F64]) -> Examined fails RowProblem {
   // Rounding leaves a trace of the components in what's lost, which could outweigh the loss in a
   // column with little freedom. So they're taken out again.
   lost = refuse_overflow(@lost_from(subspace.lost_given(@directions, point, coordinates)))
-  digits = @varying.map(at => @columns[at].last_digits(row[at]))
+  digits = @varying.map(at => @columns[at].most_rounding(row[at]))
   rounding = @rounding_of(row, point, coordinates)
   allowances = rounding.loss_allowances(@directions, @coarse, @usual)
   surprises = List.filled_by(@varying.size, index => {

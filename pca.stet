@@ -71,8 +71,8 @@ pub type Model {
   varying: List<Int>,           // The other columns' positions.
   directions: List<List<F64>>,  // Each component's weights in those columns.
   usual: List<surprise.Usual>,  // What rebuilding usually does to each of them.
-  tilts: Tilts,
-  coarse: List<Coarse>,
+  tilts: Tilts,                 // How their last digits tilt the components.
+  coarse: List<Coarse>,         // Those of them whose last digits are coarsest.
 }
   claim every at, column in @columns {
     every earlier in 0..at { @columns[earlier].name != column.name }
@@ -704,7 +704,7 @@ pub fn Model.poor_rows(
 fn Model.rounding_of(self, row: [F64], point: [F64], coordinates: [F64]) -> Rounding {
   var shifts = @tilts.at(coordinates)
   for index, at in @varying {
-    shifts[index] = max(shifts[index], @columns[at].last_digits(row[at]))
+    shifts[index] = max(shifts[index], @columns[at].most_rounding(row[at]))
   }
 
   Rounding.new(@noise_at(point), shifts)

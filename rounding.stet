@@ -27,7 +27,7 @@ pub fn coarsest(directions: [List<F64>], digits: [F64]) -> List<Coarse> {
   ranking.rank(digits, coarse_count).map(at => {
     var axis = List.filled(digits.size, 0.0)
     axis[at] = 1.0
-    var losses = subspace.lost_from(directions, axis)
+    var losses = subspace.lost_given(directions, axis, directions.map(direction => direction[at]))
     for edit loss in losses { loss = loss.abs() }
     Coarse { at, losses }
   })

@@ -6,8 +6,8 @@ import ./linear/vectors
 // anywhere, and would otherwise excuse any loss.
 const max_tilt = 1e-3
 
-// A column tilts a component by its last digit over the component's standard deviation, up to the
-// most. So each component is tilted further than the one before it, until they reach that.
+// A column tilts a component by its last digit over the component's standard deviation, up to
+// `max_tilt`. The components get narrower, so those that reach that limit all come last.
 pub type Tilts {
   growths: List<F64>,  // How many times as far as the first each would be tilted, with no limit.
   columns: List<ColumnTilt>,
@@ -15,7 +15,7 @@ pub type Tilts {
 
 type ColumnTilt {
   first: F64,       // How far it would tilt the first component, with no limit.
-  under_max: Size,  // How many of the leading components it tilts by less than the most.
+  under_max: Size,  // How many of the leading components it tilts by less than the limit.
 }
 
 // `deviations` are the components', largest first, and `digits` are what a last digit of each
@@ -53,5 +53,5 @@ pub fn Tilts.at(self, coordinates: [F64]) -> List<F64> {
   })
 }
 
-// The squares on each side of the place where a column's tilts reach the most.
+// The squares on each side of the place where a column's tilts reach the limit.
 type Sums { before: F64, after: F64 }
