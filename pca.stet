@@ -659,6 +659,11 @@ pub fn Model.score(self, row: [F64], tolerance: Tolerance = default_tolerance) -
     panic("the baseline distance and rounding's allowance are numbers")
   }
 
+  // A larger baseline never gives a lower limit.
+  prove if distance <= tolerance * @typical_distance { distance <= limit } by {
+    prove not (tolerance * @baseline_distance < tolerance * @typical_distance)
+  }
+
   Score { distance, limit, changed_constants: @changed_constants(row) }
 }
 

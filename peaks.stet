@@ -69,7 +69,6 @@ pub fn Peaks.first_reaching(self, floor: F64) -> Int {
     invariant (1 << level) <= node < 2 * (1 << level) and @nodes[node] >= floor
     invariant every earlier in (1 << level)..node { @nodes[earlier] < floor }
 
-    prove every child in 2 * (1 << level)..2 * node { is_peak(@nodes, child / 2) }
     node = if @nodes[2 * node] >= floor { 2 * node } else { 2 * node + 1 }
   }
 
