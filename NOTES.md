@@ -25,7 +25,7 @@
 - A short table may take five times as long to fit as an ordinary table of its size.
 - Variances and standard deviations are the sample ones, which divide by one less than the number of rows.
 - Components that fall short of the requested share by 1e-12 or less count as reaching it, so that rounding doesn't add one. A share of 1 gets no such slack.
-- A direction with under 1e-10 of the first one's standard deviation is rounding noise. It's never kept, even for a share of 1, and isn't in `all_shares`. It does count in `typical_distance`, however narrow it is, unless rounding in the wide columns swamps the rows' own distances. So without scaling, a column that varies by 1 beside one that varies by 1e12 is rebuilt as its mean.
+- A direction with under 1e-10 of the first one's standard deviation is rounding noise. It's never kept, even for a share of 1, and isn't in `all_shares`. So without scaling, a column that varies by 1 beside one that varies by 1e12 is rebuilt as its mean. It does count in `typical_distance`, however narrow it is, unless rounding in the wide columns swamps the rows' own distances.
 - Two values are the same but for rounding when they differ by at most 1e-14 of the larger in size. That's compared exactly, so 1e15 and 1e15 - 10 are the same.
 - A table whose columns are all constant gives a model with no components.
 - Weights whose sizes differ by 1e-9 or less are tied.

@@ -131,7 +131,7 @@ If the columns' widths differ by over a thousand times, and nothing but rounding
 
 Leaving rows out takes another pass over the table, a sort and a copy of it, whatever the count. That adds about half a second for 100,000 rows of 100 columns, and under a second for a million rows of 3. A count of 0 adds nothing.
 
-`strongest_columns` ranks all of 500,000 columns in about half a second, and `explain` ranks as many suspects in about the same. Checking a row against a watch takes about three times as long as scoring it, however large and close the values are. bench/offsets.stet times that.
+`strongest_columns` ranks all of 500,000 columns in about half a second, and `explain` ranks as many suspects in about the same. Checking a row against a watch takes about three times as long as scoring it, however large and close the values are. bench/ranking.stet times the rankings, and bench/offsets.stet times wide tables with and without a common offset.
 
 ## What's proved, and what's tested
 
