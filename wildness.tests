@@ -1,3 +1,4 @@
+import ./pca
 import ./columns
 import ./tests/helpers { expect_near, slab }
 
@@ -35,4 +36,10 @@ test wildest_of {
   [[1.0], [1.0], [-1.0], [-1.0]], 3                   => [0, 2, 3]
   [[0.3, 1.0], [0.1 + 0.2, -1.0]], 1                  => [1]
   [[0.1 + 0.2], [0.3], [0.1 + 0.2]], 1                => [1]
+}
+
+test "a column's only departure is wilder than a larger one that has company" {
+  rows = List.filled(2000, List.filled(2, 0.0)) + [[0.0, 2.0], [0.0, 1.0], [1.0, 0.0]]
+  expect_near(of_rows(rows, scaled_columns(rows))[2000..], [40.008, 19.989, 44.733], 5e-4)
+  expect pca.fit(rows, ["x", "y"], 0.95, leave_out: 1).left_out == [2002]
 }

@@ -132,3 +132,16 @@ test "in a wide table, a coarse column hides no fault in the others, and nor do 
   expect model.explain(broken, 1).suspects.map(suspect => suspect.column) == ["c{at}"]
   expect model.watch(rows[40..45], 2).check(broken).over.has(:surprise)
 }
+
+test "a far wider column hides a fault in the others, unless the table is scaled" {
+  rows = List.filled_by(100, at => copy [1.7e18 + 1e12 * F64(at), 21.0 - 2.0 * F64(at % 2)][..])
+  (names, row) = (names_for(2), [1.7e18 + 5e13, 2000.0])
+  model = pca.fit(rows, names, 0.95)
+  score = model.score(row)
+  expect score.distance.is_near(1980.0, 0.5) and score.limit.is_near(2937.0, 0.5)
+  expect not score.is_poor() and model.explain(row, 2).suspects.is_empty()
+  expect not model.watch(rows, 10).check(row).is_alarm()
+
+  scaled = pca.fit(rows, names, 0.95, :unit_variance).watch(rows, 10).check(row)
+  expect scaled.measures.reach.is_near(1970.0, 0.5) and scaled.over == [:reach]
+}

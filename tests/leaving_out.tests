@@ -115,3 +115,28 @@ test "with a logger's glitches left out, a watch catches a broken sensor in thei
   for edit row in broken { row[2] += 2.0 }
   expect watch.alarming_rows(broken).size >= 190
 }
+
+fn fit_without_glitches(count: Size) -> pca.Model {
+  rows = slab() + List.filled(count, copy [0.0, 9999.0, 0.0][..])
+  pca.fit(rows, xyz, 0.95, leave_out: count)
+}
+
+test "a glitch that's frequent enough hides from the count" {
+  (found, hidden) = (fit_without_glitches(13), fit_without_glitches(14))
+  expect found.left_out == List.filled_by(13, at => 40 + at)
+  expect hidden.left_out == [0, 1, 2, 3] + List.filled_by(10, at => 36 + at)
+  expect found.components.size == 1 and hidden.components.size == 1
+  expect_near(found.components[0].weights, [1.0, 0.0, 0.0], 1e-12)
+  expect_near(hidden.components[0].weights, [0.0, 1.0, 0.0], 5e-4)
+}
+
+test "a column that seldom moves can lose its rare state" {
+  var rows = slab().map(row => row + [0.0])
+  rows[7][3] = 1.0
+  model = pca.fit(rows, xyz + ["rare"], 0.95, leave_out: 1)
+  expect model.left_out == [7] and model.constant_columns() == ["rare"]
+
+  score = model.score([4.0, 1.0, 0.1, 1.0])
+  expect score.is_poor() and score.changed_constants == ["rare"] and score.distance < score.limit
+  expect model.watch(rows, 10) fails :changed_constants(7, _)
+}

@@ -198,3 +198,15 @@ test "the expected value makes the distance least" (
     expect not named(model, mended).has(suspect.column)
   }
 }
+
+test "with just one direction left out, the suspects tie, whichever column broke" {
+  rows = List.filled_by(100, at => [at / 10, at % 10, at / 10 + at % 10].map(value => F64(value)))
+  model = pca.fit(rows, ["x", "y", "total"], 0.95)
+  (row, expected) =
+    each(([4.0, 5.0, 30.0], [25.0, 26.0, 9.0]), ([4.0, 26.0, 9.0], [-17.0, 5.0, 30.0]))
+
+  expect named(model, row) == ["x", "y", "total"]
+  expect_near(expected_values(model, row), expected, 1e-12)
+  first = surprises(model, row)[0]
+  expect_near(surprises(model, row), List.filled(3, first), 1e-6 * first)
+}

@@ -86,3 +86,18 @@ test "without scaling, columns that are too narrow to matter never cost the othe
     expect_near(weights, expected.components[index].weights, 1e-8)
   }
 }
+
+test "a vanishing column can break a tie" {
+  rows = slab().map(row => [0.0] + row) + [[1e-310, 0.0, -50.0, 0.0], [0.0, 0.0, 50.0, 0.0]]
+  expect pca.fit(rows, names_for(4), 0.95, leave_out: 1).left_out == [41]
+  expect pca.fit(rows.map(row => copy row[1..]), names_for(3), 0.95, leave_out: 1).left_out == [40]
+}
+
+// Forty rows are enough for four varying columns, but not for five.
+test "a vanishing column can make a table short" {
+  (count, baseline) = each((1, 1.004988), (2, 1.010143))
+  var rows = slab().map(row => row + List.filled(count, 0.0))
+  for at in 3..3 + count { rows[7][at] = 1e-310 }
+  model = pca.fit(rows, names_for(3 + count), 0.95)
+  expect_near([model.typical_distance, model.baseline_distance], [1.004988, baseline], 5e-7)
+}

@@ -118,3 +118,21 @@ test "a row that can't be measured is refused, and not passed as good" {
     :not_finite(1),
   )
 }
+
+test "a glitch among the good rows blinds the watch" {
+  row = [0.0, 5000.0, 0.0]
+  expect slab_model().watch(slab(), 10).check(row).over == [:distance, :surprise]
+
+  blind = slab_model().watch(slab() + [[0.0, 9999.0, 0.0]], 10)
+  expect_near([blind.limits.distance, blind.limits.surprise], [9999.0, 9999.0], 1e-9)
+  expect not blind.check(row).is_alarm()
+}
+
+test "with a component for every column, only a watch catches a fault" {
+  model = pca.fit(slab(), ["x", "y", "z"], 0.95, :unit_variance)
+  row = [9999.0, 9999.0, 9999.0]
+  explanation = model.explain(row, 3)
+  expect model.components.size == 3 and not model.score(row).is_poor()
+  expect explanation.suspects.is_empty() and explanation.reach.is_near(99_227.0, 0.5)
+  expect model.watch(slab(), 10).check(row).over == [:reach]
+}
