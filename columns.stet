@@ -156,12 +156,6 @@ internal fn Column.standardize(self, value: F64) -> F64 {
   2.0 * ((half_difference(value, @origin) - @half_offset) / @scale)
 }
 
-// Returns what a value's last digit is worth, once it's scaled.
-internal fn Column.last_digit(self, value: F64) -> F64 { (F64.epsilon() * value / @scale).abs() }
-
-// Returns how far rounding could have moved a new row's value, once it's scaled.
-internal fn Column.most_rounding(self, value: F64) -> F64 { 2.0 * @last_digit(value) }
-
 // Undoes `standardize`. A constant column gives back its constant.
 internal fn Column.restore(self, standardized: F64) -> F64 {
   if @is_constant { return @origin }

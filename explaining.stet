@@ -24,8 +24,7 @@ type Examined {
   coordinates: List<F64>,
   reach: F64,
   surprises: List<F64>,  // One for each varying column. It's infinite if it overflows.
-  digits: List<F64>,     // How far its own last digits could have moved each value.
-  rounding: Rounding,
+  rounding: RowRounding,
   allowances: List<F64>,  // What rounding could add to each column's loss.
 }
 
@@ -93,15 +92,14 @@ fn Model.examine(self, row: [F64]) -> Examined fails RowProblem {
   // Rounding leaves a trace of the components in what's lost, which could outweigh the loss in a
   // column with little freedom. So they're taken out again.
   lost = refuse_overflow(@lost_from(subspace.lost_given(@directions, point, coordinates)))
-  digits = @varying.map(at => @columns[at].most_rounding(row[at]))
-  rounding = @rounding_of(row, point, coordinates)
-  allowances = rounding.loss_allowances(@directions, @coarse, @usual)
+  rounding = @rounding.of_row(row, @columns, @varying, point, coordinates)
+  allowances = rounding.loss_allowances(@rounding, @directions, @usual)
   surprises = List.filled_by(@varying.size, index => {
     (usual, loss) = (@usual[index], lost[index].abs())
     if not usual.is_whole() and loss > allowances[index] { loss / usual.loss } else { 0.0 }
   })
 
-  Examined { score, lost, coordinates, reach, surprises, digits, rounding, allowances }
+  Examined { score, lost, coordinates, reach, surprises, rounding, allowances }
 }
 
 fn Model.reach_of(self, coordinates: [F64]) -> F64 {

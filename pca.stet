@@ -14,11 +14,10 @@ import ./linear/svd
 import ./linear/vectors
 import ./ranking
 import ./rate
-import ./rounding { Coarse, Rounding, coarsest }
+import ./rounding { ModelRounding, RowRounding, least_surprise }
 import ./selection
 import ./spread
 import ./surprise
-import ./tilt { Tilts }
 import ./weights
 import ./wildness
 
@@ -65,14 +64,12 @@ pub type Model {
   // What a tolerance multiplies. It's `typical_distance`, or for a table with few rows for its
   // columns, how far they typically lie from a model that was fitted without them, if that's more.
   pub readonly baseline_distance: F64,
-  noise_distance: F64,  // What noise could add to the distance of a row of the usual length.
 
   // Rows are measured without their constant columns, since even a 0 changes how a sum rounds.
   varying: List<Int>,           // The other columns' positions.
   directions: List<List<F64>>,  // Each component's weights in those columns.
   usual: List<surprise.Usual>,  // What rebuilding usually does to each of them.
-  tilts: Tilts,                 // How their last digits tilt the components.
-  coarse: List<Coarse>,         // Those of them whose last digits are coarsest.
+  rounding: ModelRounding,
 }
   claim every at, column in @columns {
     every earlier in 0..at { @columns[earlier].name != column.name }
@@ -315,7 +312,6 @@ fn fit_whole(rows: [List<F64>], names: [Text], share: F64, scaling: Scaling) -> 
     vectors.length(values[kept..]).hypot(noise) / F64(rows.size).sqrt()
   }
 
-  noise_distance = svd.noise_ratio * vectors.length(values) / F64(rows.size).sqrt()
   var baseline_distance = typical_distance
   var losses = surprise.training_losses(singulars[kept..], rows.size, varying.size)
   if holdout.is_short(rows.size, varying.size) {
@@ -324,10 +320,8 @@ fn fit_whole(rows: [List<F64>], names: [Text], share: F64, scaling: Scaling) -> 
     losses = List.filled_by(varying.size, index => max(losses[index], held_out.losses[index]))
   }
 
-  usual = surprise.usual_of(directions, losses, noise_distance)
-  digits = varying.map(at => measured[at].last_digit(measured[at].mean()))
-  tilts = Tilts.new(variances.map(variance => variance.sqrt()), digits)
-  coarse = coarsest(directions, digits)
+  rounding = ModelRounding.new(measured, singulars, rows.size, variances, directions)
+  usual = surprise.usual_of(directions, losses, rounding.noise)
 
   Model {
     left_out: [],
@@ -336,12 +330,10 @@ fn fit_whole(rows: [List<F64>], names: [Text], share: F64, scaling: Scaling) -> 
     all_shares,
     typical_distance,
     baseline_distance,
-    noise_distance,
     varying,
     directions,
     usual,
-    tilts,
-    coarse,
+    rounding,
   }
 }
 
@@ -633,9 +625,13 @@ pub fn Model.score(self, row: [F64], tolerance: Tolerance = default_tolerance) -
 
   claim if succeeds {
     spec point = @standardize(row)
-    spec rounding = @rounding_of(row, point, subspace.coordinates_of(@directions, point))
+    spec coordinates = subspace.coordinates_of(@directions, point)
+    spec rounding = @rounding.of_row(row, @columns, @varying, point, coordinates)
     result.limit == min(
-      max(tolerance * @baseline_distance, @distance_allowance(rounding, @lost_from(point))),
+      max(
+        tolerance * @baseline_distance,
+        rounding.distance_allowance(@directions, @lost_from(point)),
+      ),
       F64.max_value(),
     )
   }
@@ -653,7 +649,8 @@ pub fn Model.score(self, row: [F64], tolerance: Tolerance = default_tolerance) -
   if not distance.is_finite() { fail :too_large }
 
   // No distance is over the largest float, so stopping there changes no verdict.
-  allowance = @distance_allowance(@rounding_of(row, point, coordinates), lost)
+  rounding = @rounding.of_row(row, @columns, @varying, point, coordinates)
+  allowance = rounding.distance_allowance(@directions, lost)
   limit = min(max(tolerance * @baseline_distance, allowance), F64.max_value())
   if not limit.is_finite() {
     panic("the baseline distance and rounding's allowance are numbers")
@@ -703,37 +700,6 @@ pub fn Model.poor_rows(
   }
 
   positions
-}
-
-// Works out what rounding could have done to a row, given its point and that point's coordinates.
-fn Model.rounding_of(self, row: [F64], point: [F64], coordinates: [F64]) -> Rounding {
-  var shifts = @tilts.at(coordinates)
-  for index, at in @varying {
-    shifts[index] = max(shifts[index], @columns[at].most_rounding(row[at]))
-  }
-
-  Rounding.new(@noise_at(point), shifts)
-}
-
-// The distance that rounding alone could explain, for a score and a watch alike. If the training
-// rows were rebuilt perfectly, this is all that keeps a good row from being flagged.
-fn Model.distance_allowance(self, rounding: Rounding, lost: [F64]) -> F64 {
-  // A column's last digit only counts as far as it could move the row the way that it's off.
-  rounding.allowance_along(@direction_of(lost))
-}
-
-// How far noise in the model or in the row could move a point.
-fn Model.noise_at(self, point: [F64]) -> F64 {
-  // The point is shrunk first, since its own length may overflow.
-  @noise_distance + vectors.length(point.map(value => svd.noise_ratio * value))
-}
-
-// Scales what rebuilding lost to a length of 1. Rounding leaves a trace of the components in it,
-// which that magnifies, so they're taken out again.
-fn Model.direction_of(self, lost: [F64]) -> List<F64> {
-  distance = vectors.length(lost)
-  if distance == 0.0 { return copy lost }
-  @lost_from(lost.map(difference => difference / distance))
 }
 
 fn Model.changed_constants(self, row: [F64]) -> List<Text> {

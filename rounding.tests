@@ -16,6 +16,17 @@ fn plain_allowances(directions: [List<F64>], shifts: [F64]) -> List<F64> {
   allowances
 }
 
+// The allowances with no noise and no tilt, where the coarsest columns are those that shift most.
+fn allowances_for(shifts: [F64], directions: [List<F64>], usual: [Usual]) -> List<F64> {
+  model = ModelRounding {
+    noise: 0.0,
+    tilts: Tilts.new([], []),
+    coarse: coarsest(directions, shifts),
+  }
+
+  RowRounding { noise: 0.0, own_shifts: shifts, shifts }.loss_allowances(model, directions, usual)
+}
+
 // Some columns are far narrower than others, so that their weights are tiny.
 test "a loss's allowance is no less than the shifts could add, and just that for 16 columns" (
   seed: u32,
@@ -30,8 +41,7 @@ test "a loss's allowance is no less than the shifts could add, and just that for
 
   powers = each(1, 12)
   shifts = List.filled_by(width, _ => (1.0 + rng.float()) * F64(0.1).powi(rng.below(powers)))
-  coarse = coarsest(directions, shifts)
-  allowances = Rounding.new(0.0, shifts).loss_allowances(directions, coarse, usual)
+  allowances = allowances_for(shifts, directions, usual)
   for at, least in plain_allowances(directions, shifts) {
     if usual[at].is_whole() { continue }
     expect allowances[at] >= least - 1e-9
@@ -46,7 +56,25 @@ test "where the shifts are alike, the allowance is close, however many component
   directions = svd.decompose(rows).singulars.map(singular => singular.direction)
   usual = surprise.usual_of(directions, List.filled(width, 0.0), 0.0)
   shifts = List.filled(width, 1.0)
-  coarse = coarsest(directions, shifts)
-  allowances = Rounding.new(0.0, shifts).loss_allowances(directions, coarse, usual)
+  allowances = allowances_for(shifts, directions, usual)
   for at, least in plain_allowances(directions, shifts) { expect allowances[at] < 1.5 * least }
+}
+
+type Count = Int where 1 <= it <= 8
+
+test "a value moves by the length of the coordinates, each times its tilt, up to a thousandth" (
+  seed: u32,
+  count: Count,
+) {
+  var rng = random.new(seed)
+  (unit, size) = (each(1e-140, 1.0, 1e140), each(0.0, 1e-280, 1.0, 1e307))
+  deviations = List.filled_by(count, _ => unit * F64(0.1).powi(rng.below(10))).sorted().reversed()
+  digits = [0.0] + List.filled_by(12, _ => unit * rng.float() * F64(0.1).powi(rng.below(16)))
+  coordinates = deviations.map(_ => size * rng.normal())
+  for column, moved in Tilts.new(deviations, digits).at(coordinates) {
+    expected = vectors.length(
+      List.filled_by(count, at => coordinates[at] * min(digits[column] / deviations[at], 1e-3))
+    )
+    expect moved.is_near(expected, 1e-14 * expected)
+  }
 }

@@ -166,31 +166,25 @@ fn Model.is_over(self, examined: Examined, measure: Measure, limit: F64) -> Bool
   examined.measures().of(measure) > limit and match measure {
     :distance => @least_distance(examined) > limit
     :reach => @least_reach(examined) > limit
-    :surprise => List
-      .filled_by(@usual.size, index => index)
-      .any(index => @is_too_surprising(examined, index, limit))
+    :surprise => @least_surprises(examined).any(least => least > limit)
   }
 }
 
 fn Model.least_distance(self, examined: Examined) -> F64 {
-  examined.score.distance - @distance_allowance(examined.rounding, examined.lost)
+  examined.score.distance - examined.rounding.distance_allowance(@directions, examined.lost)
 }
 
 fn Model.least_reach(self, examined: Examined) -> F64 {
   @reach_of(List.filled_by(@components.size, at => {
-    deviation = @components[at].variance.sqrt()
-    examined.rounding.least_size(
-      examined.coordinates[at],
-      @directions[at],
-      deviation,
-      examined.digits,
-    )
+    (coordinate, variance) = (examined.coordinates[at], @components[at].variance)
+    examined.rounding.least_coordinate(coordinate, @directions[at], variance)
   }))
 }
 
-fn Model.is_too_surprising(self, examined: Examined, index: Int, limit: F64) -> Bool {
-  // It's allowed once for this row, and once for a good row whose loss counted as 0.
-  examined.surprises[index] - 2.0 * examined.allowances[index] / @usual[index].loss > limit
+fn Model.least_surprises(self, examined: Examined) -> List<F64> {
+  List.filled_by(@usual.size, at => {
+    least_surprise(examined.surprises[at], examined.allowances[at], @usual[at])
+  })
 }
 
 // Examines a row whose largest surprise is needed, and so mustn't overflow.
