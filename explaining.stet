@@ -19,13 +19,11 @@ pub data Explanation {
 
 // All that's measured of one row.
 type Examined {
-  score: Score,
-  lost: List<F64>,
-  coordinates: List<F64>,
+  projection: Projection,
+  losses: List<F64>,      // The projection's `lost`, made exact enough to judge each column by.
+  allowances: List<F64>,  // What rounding could add to each loss.
+  surprises: List<F64>,   // One for each varying column. It's infinite if it overflows.
   reach: F64,
-  surprises: List<F64>,  // One for each varying column. It's infinite if it overflows.
-  rounding: RowRounding,
-  allowances: List<F64>,  // What rounding could add to each column's loss.
 }
 
 // Says how a row departs from the training rows, and names up to `count` suspects.
@@ -52,11 +50,11 @@ pub fn Model.explain(self, row: [F64], count: Size) -> Explanation fails RowProb
     }
   }
 
-  Examined { score, reach, surprises, .. } = @examine(row)
+  Examined { projection, reach, surprises, .. } = @examine(row)
 
   // The distance is least where a column loses nothing, which is where the others rebuild just the
   // part of its value that it doesn't rebuild itself.
-  from_others = subspace.rebuilt_from_others(@directions, @standardize(row))
+  from_others = subspace.rebuilt_from_others(@directions, projection.point)
   suspects = ranking.rank(surprises, count).map(index => Suspect {
     column: @columns[@varying[index]].name,
     surprise: surprises[index],
@@ -68,8 +66,8 @@ pub fn Model.explain(self, row: [F64], count: Size) -> Explanation fails RowProb
   }
 
   Explanation {
-    distance: score.distance,
-    changed_constants: score.changed_constants,
+    distance: projection.distance,
+    changed_constants: projection.changed_constants,
     reach,
     suspects,
   }
@@ -77,29 +75,25 @@ pub fn Model.explain(self, row: [F64], count: Size) -> Explanation fails RowProb
 
 fn Model.examine(self, row: [F64]) -> Examined fails RowProblem {
   claim if input.is_row(row, @columns.size) { succeeds or fails :too_large } else { fails }
-  claim if succeeds { @score(row) returns score and identical(result.score, score) }
-
+  claim if succeeds { identical(result.projection, @projection_of(row)) }
   claim if succeeds {
     result.reach.is_finite() and result.surprises.size == @varying.size
   }
 
-  score = @score(row)
-  point = @standardize(row)
-  coordinates = subspace.coordinates_of(@directions, point)
-  reach = @reach_of(coordinates)
+  projection = @projection_of(row)
+  reach = @reach_of(projection.coordinates)
   if not reach.is_finite() { fail :too_large }
 
   // Rounding leaves a trace of the components in what's lost, which could outweigh the loss in a
   // column with little freedom. So they're taken out again.
-  lost = refuse_overflow(@lost_from(subspace.lost_given(@directions, point, coordinates)))
-  rounding = @rounding.of_row(row, @columns, @varying, point, coordinates)
-  allowances = rounding.loss_allowances(@rounding, @directions, @usual)
+  losses = refuse_overflow(@lost_from(projection.lost))
+  allowances = projection.rounding.loss_allowances(@rounding, @directions, @usual)
   surprises = List.filled_by(@varying.size, index => {
-    (usual, loss) = (@usual[index], lost[index].abs())
+    (usual, loss) = (@usual[index], losses[index].abs())
     if not usual.is_whole() and loss > allowances[index] { loss / usual.loss } else { 0.0 }
   })
 
-  Examined { score, lost, coordinates, reach, surprises, rounding, allowances }
+  Examined { projection, losses, allowances, surprises, reach }
 }
 
 fn Model.reach_of(self, coordinates: [F64]) -> F64 {

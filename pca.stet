@@ -641,16 +641,11 @@ pub fn Model.score(self, row: [F64], tolerance: Tolerance = default_tolerance) -
     identical(result.distance, vectors.length(@lost_from(@standardize(row))))
   }
 
-  input.check_row(row, @columns.size)
-  point = @standardize(row)
-  coordinates = subspace.coordinates_of(@directions, point)
-  lost = refuse_overflow(subspace.lost_given(@directions, point, coordinates))
-  distance = vectors.length(lost)
-  if not distance.is_finite() { fail :too_large }
+  projection = @projection_of(row)
+  distance = projection.distance
 
   // No distance is over the largest float, so stopping there changes no verdict.
-  rounding = @rounding.of_row(row, @columns, @varying, point, coordinates)
-  allowance = rounding.distance_allowance(@directions, lost)
+  allowance = projection.rounding.distance_allowance(@directions, projection.lost)
   limit = min(max(tolerance * @baseline_distance, allowance), F64.max_value())
   if not limit.is_finite() {
     panic("the baseline distance and rounding's allowance are numbers")
@@ -661,7 +656,7 @@ pub fn Model.score(self, row: [F64], tolerance: Tolerance = default_tolerance) -
     prove not (tolerance * @baseline_distance < tolerance * @typical_distance)
   }
 
-  Score { distance, limit, changed_constants: @changed_constants(row) }
+  Score { distance, limit, changed_constants: take projection.changed_constants }
 }
 
 // Whether the model describes the row poorly.
@@ -700,6 +695,29 @@ pub fn Model.poor_rows(
   }
 
   positions
+}
+
+// What a score, an explanation and a watch all start from.
+type Projection {
+  point: List<F64>,
+  coordinates: List<F64>,
+  lost: List<F64>,  // How the rebuilt point differs from the point.
+  distance: F64,
+  rounding: RowRounding,
+  changed_constants: List<Text>,
+}
+
+fn Model.projection_of(self, row: [F64]) -> Projection fails RowProblem {
+  input.check_row(row, @columns.size)
+  point = @standardize(row)
+  coordinates = subspace.coordinates_of(@directions, point)
+  lost = refuse_overflow(subspace.lost_given(@directions, point, coordinates))
+  distance = vectors.length(lost)
+  if not distance.is_finite() { fail :too_large }
+
+  rounding = @rounding.of_row(row, @columns, @varying, point, coordinates)
+  changed_constants = @changed_constants(row)
+  Projection { point, coordinates, lost, distance, rounding, changed_constants }
 }
 
 fn Model.changed_constants(self, row: [F64]) -> List<Text> {
