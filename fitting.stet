@@ -1,0 +1,361 @@
+// Fits a model to a table.
+
+part of pca
+
+// Finds the fewest components that preserve `share` of the table's variance, such as 0.95. Each
+// row has a value for each name. The `leave_out` wildest rows are left out, and the rest are the
+// training rows.
+pub fn fit(
+  rows: [List<F64>],
+  names: [Text],
+  share: F64,
+  scaling: Scaling = :center_only,
+  leave_out: Size = 0,
+) -> Model fails TableProblem {
+  // A bad table or share is refused, with a reason that's true, and so is too large a count.
+  // Anything else is only refused if its numbers don't fit.
+  spec is_table = input.is_table(rows, names)
+  spec remaining = max(rows.size - leave_out, 0)
+  spec is_valid = is_table and remaining >= 2 and 0.0 < share <= 1.0
+  claim if is_valid { succeeds or fails :spread_out_of_range } else { fails }
+  claim if not is_valid and fails problem {
+    if not is_table {
+      input.is_fault_of_table(problem, rows, names)
+        or (problem is :share_out_of_range and not (0.0 < share <= 1.0))
+    } else if remaining < 2 {
+      problem is :too_few_rows(count) and count == remaining
+    } else {
+      problem is :share_out_of_range
+    }
+  }
+
+  // With a count of 0, every row is a training row.
+  claim if leave_out == 0 {
+    if fit_whole(rows, names, share, scaling) returns whole {
+      succeeds and identical(result, whole)
+    } else {
+      fails
+    }
+  }
+
+  // Otherwise the wildest rows go. That takes the whole table's standard deviations, and nothing
+  // more of it has to fit.
+  claim if is_valid and leave_out > 0 {
+    if measure_columns(rows, names, :unit_variance) returns scaled {
+      spec wildest = wildness.wildest(rows, scaled, leave_out)
+      succeeds
+          == (is_wide_enough(rows, names.size, scaling)
+            and fit_whole(without(rows, wildest), names, share, scaling) returns _)
+        and if succeeds {
+          result.left_out == wildest
+            and wildness.are_wildest(result.left_out, wildness.of_rows(rows, scaled), leave_out)
+            and wildness.ties_keep_order(result.left_out, wildness.of_rows(rows, scaled))
+        }
+    } else {
+      fails
+    }
+  }
+
+  // Only the rows that aren't listed have a say in the model.
+  claim if succeeds { result.left_out.size == leave_out }
+  claim if succeeds and leave_out > 0 {
+    fit_whole(without(rows, result.left_out), names, share, scaling) returns by_hand
+      and identical(result, Model { ..by_hand, left_out: result.left_out })
+  }
+
+  if leave_out == 0 { return fit_whole(rows, names, share, scaling) }
+
+  input.check_table(rows, names)
+  input.check_remaining(rows.size, leave_out)
+  input.check_share(share)
+
+  // Wildness is in standard deviations, whatever the model's scaling is.
+  scaled = measure_columns(rows, names, :unit_variance)
+  check_vanishing(scaled, scaling)
+  left_out = wildness.wildest(rows, scaled, leave_out)
+  Model { ..fit_whole(without(rows, left_out), names, share, scaling), left_out }
+}
+
+// Returns the rows that aren't at any of `positions`, in their order.
+fn without(rows: [List<F64>], positions: [Int]) -> List<List<F64>> {
+  spec staying = range_list(0, rows.size).filter(at => not positions.has(at))
+  claim result.size == staying.size
+    and every index, at in staying { identical(result[index], rows[at]) }
+  claim result.size >= rows.size - positions.size
+
+  proof few_go(rows.size, positions)
+  gone = Set.of(positions)
+  kept = List.filled_by(rows.size, at => at).filter(at => not gone.has(at))
+  prove kept == staying
+  kept.map(at => copy rows[at])
+}
+
+// Each position takes at most one row away.
+proof fn few_go(row_count: Size, positions: [Int]) {
+  claim range_list(0, row_count).count(at => not positions.has(at)) >= row_count - positions.size
+
+  if positions.last() is some(last) {
+    before = positions[..positions.size - 1]
+    few_go(row_count, before)
+  }
+}
+
+// Fits a model with every row as a training row.
+fn fit_whole(rows: [List<F64>], names: [Text], share: F64, scaling: Scaling) -> Model
+    fails TableProblem {
+  // A bad table is refused, and a good one only if its numbers don't fit.
+  spec is_valid = input.is_table(rows, names) and 0.0 < share <= 1.0
+  claim if is_valid { succeeds or fails :spread_out_of_range } else { fails }
+
+  // The reason that's given for a bad one is true.
+  claim if not is_valid and fails problem {
+    input.is_fault_of_table(problem, rows, names)
+      or (problem is :share_out_of_range and not (0.0 < share <= 1.0))
+  }
+
+  // Refusing a good one takes a column's deviation, or a kept variance, that a float can't hold.
+  spec columns_fit = every at in 0..names.size { columns.fits(values_at(rows, at), scaling) }
+  claim if is_valid {
+    if measure_columns(rows, names, scaling) returns measured {
+      columns_fit
+        and succeeds
+          == (is_wide_enough(rows, names.size, scaling)
+            and kept_variances(decompose_varying(rows, measured).singulars, rows.size, share)
+              .all(variance => spread.is_normal(variance)))
+    } else {
+      fails and not columns_fit
+    }
+  }
+
+  claim if succeeds { result.left_out.is_empty() }
+
+  // A column is set aside exactly when only rounding moves it, and then it has no weight.
+  claim if succeeds {
+    result.columns.size == names.size and every at, column in result.columns {
+      column.name == names[at] and column.is_constant == constants.is_constant(values_at(rows, at))
+    }
+  }
+
+  claim if succeeds {
+    every component in result.components {
+      every at, column in result.columns {
+        if column.is_constant { component.weights[at] == 0.0 }
+      }
+    }
+  }
+
+  // New rows are compared with a constant column's mean, so every training row has to agree with
+  // it.
+  claim if succeeds {
+    every at, column in result.columns {
+      if column.is_constant { constants.stands_for(column.mean(), values_at(rows, at)) }
+    }
+  }
+
+  claim if succeeds {
+    every at, column in result.columns {
+      if rows.all(row => row[at] == rows[0][at]) {
+        column.is_constant and column.mean() == rows[0][at]
+      }
+    }
+  }
+
+  // No direction has a larger share than one before it, so none that's dropped beats a kept one.
+  claim if succeeds {
+    every at, later in result.all_shares {
+      every earlier in 0..at { not (later > result.all_shares[earlier]) }
+    }
+  }
+
+  // The fewest leading components that reach the share are kept.
+  claim if succeeds {
+    selection.is_fewest(result.components.size, result.all_shares, share)
+  }
+
+  claim if succeeds {
+    every at, component in result.components { identical(component.share, result.all_shares[at]) }
+  }
+
+  // Only a short table's limit comes from rows that were held out, and that never lowers it.
+  claim if succeeds {
+    identical(
+      result.baseline_distance,
+      if 3 <= rows.size < 10 * result.columns.count(column => not column.is_constant) {
+        max(
+          result.typical_distance,
+          holdout.measure(sorted_points(rows, result.columns), result.components.size).distance,
+        )
+      } else {
+        result.typical_distance
+      },
+    )
+  }
+
+  input.check_table(rows, names)
+  input.check_share(share)
+
+  measured = measure_columns(rows, names, scaling)
+  check_vanishing(measured, scaling)
+  svd.Decomposition { singulars, noise } = decompose_varying(rows, measured)
+  values = singulars.map(singular => singular.value)
+  all_shares = spread.shares_of(singulars)
+  variances = kept_variances(singulars, rows.size, share)
+  kept = variances.size
+  if not variances.all(variance => spread.is_in_range(variance)) { fail :spread_out_of_range }
+
+  components = List.filled_by(kept, at => Component {
+    variance: variances[at],
+    share: all_shares[at],
+    weights: weights_by_column(singulars[at].direction, measured),
+  })
+
+  varying = varying_positions(measured)
+  directions = components.map(component => varying.map(at => component.weights[at]))
+
+  // The decomposition is only exact to the widest column's last digits. If all that it dropped is
+  // noise, a far narrower column's losses may be under those, so the rows are measured one by one.
+  is_too_fine = kept == singulars.size and kept < varying.size and columns.are_uneven(measured)
+  typical_distance = if is_too_fine {
+    typical_distance_of(rows, measured, directions)
+  } else {
+    vectors.length(values[kept..]).hypot(noise) / F64(rows.size).sqrt()
+  }
+
+  var baseline_distance = typical_distance
+  var losses = surprise.training_losses(singulars[kept..], rows.size, varying.size)
+  if holdout.is_short(rows.size, varying.size) {
+    held_out = holdout.measure(sorted_points(rows, measured), kept)
+    baseline_distance = max(typical_distance, held_out.distance)
+    losses = List.filled_by(varying.size, index => max(losses[index], held_out.losses[index]))
+  }
+
+  rounding = ModelRounding.new(measured, singulars, rows.size, variances, directions)
+  usual = surprise.usual_of(directions, losses, rounding.noise)
+
+  Model {
+    left_out: [],
+    columns: measured,
+    components,
+    all_shares,
+    typical_distance,
+    baseline_distance,
+    varying,
+    directions,
+    usual,
+    rounding,
+  }
+}
+
+fn measure_columns(rows: [List<F64>], names: [Text], scaling: Scaling) -> List<Column>
+    fails TableProblem {
+  proved require input.is_table(rows, names)
+
+  claim succeeds or fails :spread_out_of_range
+  claim succeeds == every at in 0..names.size { columns.fits(values_at(rows, at), scaling) }
+  claim if succeeds {
+    result.size == names.size and every at, column in result {
+      column.name == names[at]
+        and column.is_constant == constants.is_constant(values_at(rows, at))
+        and column.is_vanishing() == columns.vanishes(values_at(rows, at))
+        and if column.is_constant { constants.stands_for(column.mean(), values_at(rows, at)) }
+    }
+  }
+
+  claim if succeeds {
+    every at, column in result {
+      if rows.all(row => row[at] == rows[0][at]) {
+        column.is_constant and column.mean() == rows[0][at]
+      }
+    }
+  }
+
+  var measured = List<Column>()
+  for at, name in names {
+    column = columns.measure(name, values_at(rows, at), scaling) else fail :spread_out_of_range
+    measured.push(column)
+  }
+
+  measured
+}
+
+// Whether no column vanishes, or else the table isn't scaled, and a wider one varies too.
+spec fn is_wide_enough(rows: [List<F64>], width: Int, scaling: Scaling) -> Bool {
+  (every at in 0..width { not columns.vanishes(values_at(rows, at)) })
+    or (scaling is :center_only and any at in 0..width {
+      not constants.is_constant(values_at(rows, at)) and not columns.vanishes(values_at(rows, at))
+    })
+}
+
+// A vanishing column can't be scaled, or have a component. Beside a wider one, it needs neither.
+fn check_vanishing(measured: [Column], scaling: Scaling) fails TableProblem {
+  if not measured.any(column => column.is_vanishing()) { return }
+  has_wider = measured.any(column => not column.is_constant and not column.is_vanishing())
+  if scaling is :unit_variance or not has_wider { fail :spread_out_of_range }
+}
+
+fn values_at(rows: [List<F64>], at: Int) -> List<F64> { rows.map(row => row[at]) }
+
+// Decomposes the centered and scaled table, without its constant columns.
+fn decompose_varying(rows: [List<F64>], measured: [Column]) -> svd.Decomposition {
+  claim svd.is_descending(result.singulars)
+
+  svd.decompose(sorted_points(rows, measured))
+}
+
+// Where variances tie or nearly do, rounding picks the directions and their signs. Sorting keeps
+// the rows' order out of that, and out of which rows are held out together.
+fn sorted_points(rows: [List<F64>], measured: [Column]) -> List<List<F64>> {
+  // Adding 0 turns -0 into 0, since a sort can't tell them apart.
+  varying = varying_positions(measured)
+  var points = rows.map(row => varying.map(at => measured[at].standardize(row[at]) + 0.0))
+  points.sort()
+  points
+}
+
+// Returns the root mean square of the rows' distances, each as a score measures it.
+fn typical_distance_of(rows: [List<F64>], measured: [Column], directions: [List<F64>]) -> F64 {
+  varying = varying_positions(measured)
+  distances = rows.map(row => {
+    point = varying.map(at => measured[at].standardize(row[at]))
+    vectors.length(subspace.lost_from(directions, point))
+  })
+
+  vectors.root_mean_square(distances, F64(rows.size))
+}
+
+// Returns the variances of the fewest leading directions that reach `share`.
+fn kept_variances(singulars: [svd.Singular], row_count: Size, share: F64) -> List<F64> {
+  proved require svd.is_descending(singulars)
+
+  claim selection.is_fewest(result.size, spread.shares_of(singulars), share)
+
+  kept = selection.count_to_keep(spread.shares_of(singulars), share)
+  spread.variances_of(singulars[..kept], row_count)
+}
+
+fn varying_positions(measured: [Column]) -> List<Int> {
+  claim result.size == measured.count(column => not column.is_constant)
+  claim every at in result { 0 <= at < measured.size and not measured[at].is_constant }
+  claim every i, at in result {
+    every j in 0..i { result[j] < at }
+  }
+
+  claim every at, column in measured { column.is_constant or result.has(at) }
+
+  List.filled_by(measured.size, at => at).filter(at => not measured[at].is_constant)
+}
+
+// Puts the constant columns back into a direction among the varying ones, and fixes its sign.
+fn weights_by_column(direction: [F64], measured: [Column]) -> List<F64> {
+  claim weights.is_oriented(result) and result.size == measured.size
+  claim every weight in result { -1.0 <= weight <= 1.0 }
+  claim every at, column in measured {
+    if column.is_constant { result[at] == 0.0 }
+  }
+
+  // Rounding can take a unit vector's weight just over 1.
+  var by_column = List.filled(measured.size, 0.0)
+  for index, at in varying_positions(measured) { by_column[at] = direction[index].clamp(-1.0, 1.0) }
+  prove every weight in by_column { not (weight.abs() > 1.0) }
+  weights.oriented(by_column)
+}

@@ -1,0 +1,96 @@
+// Compresses rows to coordinates, and rebuilds them.
+
+part of pca
+
+// Compresses a row to its coordinate along each component. The row is centered and scaled as the
+// training rows were.
+pub fn Model.project(self, row: [F64]) -> List<F64> fails RowProblem {
+  claim if succeeds { input.is_row(result, @components.size) }
+  claim if input.is_row(row, @columns.size) { succeeds or fails :too_large } else { fails }
+
+  // Only what was learned in training goes into the centering and scaling.
+  spec point = @varying.map(at => @columns[at].standardize(row[at]))
+  claim if succeeds {
+    every at, component in @components {
+      result[at] == math.dot(@varying.map(column => component.weights[column]), point)
+    }
+  }
+
+  input.check_row(row, @columns.size)
+  refuse_overflow(subspace.coordinates_of(@directions, @standardize(row)))
+}
+
+// Turns coordinates back into a whole row in the table's own units, constant columns included.
+pub fn Model.rebuild(self, coordinates: [F64]) -> List<F64> fails RowProblem {
+  claim if succeeds { input.is_row(result, @columns.size) }
+  claim if input.is_row(coordinates, @components.size) {
+    succeeds or fails :too_large
+  } else {
+    fails
+  }
+
+  // A constant column comes back exactly, whatever the coordinates are.
+  claim if succeeds {
+    every at, column in @columns {
+      if column.is_constant { identical(result[at], column.mean()) }
+    }
+  }
+
+  input.check_row(coordinates, @components.size)
+  point = subspace.point_at(@directions, coordinates, @varying.size)
+  var by_column = List.filled(@columns.size, 0.0)
+  for index, at in @varying { by_column[at] = point[index] }
+  refuse_overflow(List.filled_by(@columns.size, at => @columns[at].restore(by_column[at])))
+}
+
+// What a score, an explanation and a watch all start from.
+type Projection {
+  point: List<F64>,
+  coordinates: List<F64>,
+  lost: List<F64>,  // How the rebuilt point differs from the point.
+  distance: F64,
+  rounding: RowRounding,
+  changed_constants: List<Text>,
+}
+
+fn Model.projection_of(self, row: [F64]) -> Projection fails RowProblem {
+  input.check_row(row, @columns.size)
+  point = @standardize(row)
+  coordinates = subspace.coordinates_of(@directions, point)
+  lost = refuse_overflow(subspace.lost_given(@directions, point, coordinates))
+  distance = vectors.length(lost)
+  if not distance.is_finite() { fail :too_large }
+
+  rounding = @rounding.of_row(row, @columns, @varying, point, coordinates)
+  changed_constants = @changed_constants(row)
+  Projection { point, coordinates, lost, distance, rounding, changed_constants }
+}
+
+fn Model.changed_constants(self, row: [F64]) -> List<Text> {
+  require row.size == @columns.size
+
+  claim result
+    == range_list(0, @columns.size)
+      .filter(at => @columns[at].is_changed_by(row[at]))
+      .map(at => @columns[at].name)
+  claim result.is_empty() == every at, column in @columns { not column.is_changed_by(row[at]) }
+
+  var names = List<Text>()
+  for at, column in @columns {
+    if column.is_changed_by(row[at]) { names.push(column.name) }
+  }
+
+  names
+}
+
+// Turns a row into a point, which is its varying columns, centered and scaled.
+fn Model.standardize(self, row: [F64]) -> List<F64> {
+  @varying.map(at => @columns[at].standardize(row[at]))
+}
+
+fn Model.lost_from(self, point: [F64]) -> List<F64> { subspace.lost_from(@directions, point) }
+
+fn refuse_overflow(take numbers: List<F64>) -> List<F64> fails RowProblem {
+  if not numbers.all(number => number.is_finite()) { fail :too_large }
+  numbers
+}
