@@ -2,6 +2,7 @@
 
 import math
 import ./constants
+import ./input { TableProblem }
 import ./linear/vectors
 
 // `center_only` leaves the columns in their own units, which suits columns that share one.
@@ -22,9 +23,80 @@ pub type Column {
   half_offset: F64,
 }
 
+// Measures every column for `scaling`, and refuses a spread that's out of range. A vanishing column
+// is judged by `model_scaling`, which only differs when the columns are measured for wildness.
+internal fn measure_all(
+  rows: [List<F64>],
+  names: [Text],
+  scaling: Scaling,
+  model_scaling: Scaling,
+) -> List<Column> fails TableProblem {
+  proved require input.is_table(rows, names)
+
+  claim succeeds or fails :spread_out_of_range
+  claim succeeds
+    == (all_fit(rows, names.size, scaling) and is_wide_enough(rows, names.size, model_scaling))
+  claim if succeeds { describe(result, rows, names) }
+
+  var measured = List<Column>()
+  for at, name in names {
+    measured.push(measure(name, values_at(rows, at), scaling) else fail :spread_out_of_range)
+  }
+
+  // A vanishing column can't be scaled, or have a component. Beside a wider one, it needs neither.
+  if measured.any(column => column.is_vanishing()) {
+    has_wider = measured.any(column => not column.is_constant and not column.is_vanishing())
+    if model_scaling is :unit_variance or not has_wider { fail :spread_out_of_range }
+  }
+
+  measured
+}
+
+// Whether these are the table's columns. One is set aside exactly when only rounding moves it. New
+// rows are compared with its mean, so every training row has to agree with that.
+internal spec fn describe(measured: [Column], rows: [List<F64>], names: [Text]) -> Bool {
+  require input.is_table(rows, names)
+
+  measured.size == names.size and every at, column in measured {
+    column.name == names[at]
+      and column.is_constant == constants.is_constant(values_at(rows, at))
+      and column.is_vanishing() == vanishes(values_at(rows, at))
+      and (if column.is_constant { constants.stands_for(column.mean(), values_at(rows, at)) })
+      and if rows.all(row => row[at] == rows[0][at]) {
+        column.is_constant and column.mean() == rows[0][at]
+      }
+  }
+}
+
+internal spec fn all_fit(rows: [List<F64>], width: Int, scaling: Scaling) -> Bool {
+  every at in 0..width { fits(values_at(rows, at), scaling) }
+}
+
+// Whether no column vanishes, or else the table isn't scaled, and a wider one varies too.
+internal spec fn is_wide_enough(rows: [List<F64>], width: Int, scaling: Scaling) -> Bool {
+  (every at in 0..width { not vanishes(values_at(rows, at)) })
+    or (scaling is :center_only and any at in 0..width {
+      not constants.is_constant(values_at(rows, at)) and not vanishes(values_at(rows, at))
+    })
+}
+
+fn values_at(rows: [List<F64>], at: Int) -> List<F64> { rows.map(row => row[at]) }
+
+internal fn varying_positions(measured: [Column]) -> List<Int> {
+  claim result.size == measured.count(column => not column.is_constant)
+  claim every at in result { 0 <= at < measured.size and not measured[at].is_constant }
+  claim every i, at in result {
+    every j in 0..i { result[j] < at }
+  }
+
+  claim every at, column in measured { column.is_constant or result.has(at) }
+
+  List.filled_by(measured.size, at => at).filter(at => not measured[at].is_constant)
+}
+
 // Measures a column of finite values. Returns none if they vary, and their spread overflows. The
 // sums are exact, so the values' order makes no difference.
-internal fn measure(name: Str, values: [F64], scaling: Scaling) -> Column? {
+fn measure(name: Str, values: [F64], scaling: Scaling) -> Column? {
   require values.size >= 2
   proved require every value in values { value.is_finite() }
 
@@ -78,14 +150,14 @@ internal fn measure(name: Str, values: [F64], scaling: Scaling) -> Column? {
 
 // Whether a column is constant, or has a standard deviation that doesn't overflow. Left in its own
 // units, its variance mustn't either.
-internal spec fn fits(values: [F64], scaling: Scaling) -> Bool {
+spec fn fits(values: [F64], scaling: Scaling) -> Bool {
   if values.size < 2 or constants.is_constant(values) { return true }
   deviation = sample_deviation(values)
   deviation.is_finite() and (scaling is :unit_variance or (deviation * deviation).is_finite())
 }
 
 // Whether a column varies, but by too little for a float to hold with all its digits.
-internal spec fn vanishes(values: [F64]) -> Bool {
+spec fn vanishes(values: [F64]) -> Bool {
   values.size >= 2
     and not constants.is_constant(values)
     and sample_deviation(values) < 2.2250738585072014e-308

@@ -41,11 +41,9 @@ pub fn fit(
   // Otherwise the wildest rows go. That takes the whole table's standard deviations, and nothing
   // more of it has to fit.
   claim if is_valid and leave_out > 0 {
-    if measure_columns(rows, names, :unit_variance) returns scaled {
+    if columns.measure_all(rows, names, :unit_variance, scaling) returns scaled {
       spec wildest = wildness.wildest(rows, scaled, leave_out)
-      succeeds
-          == (is_wide_enough(rows, names.size, scaling)
-            and fit_whole(without(rows, wildest), names, share, scaling) returns _)
+      succeeds == (fit_whole(without(rows, wildest), names, share, scaling) returns _)
         and if succeeds {
           result.left_out == wildest
             and wildness.are_wildest(result.left_out, wildness.of_rows(rows, scaled), leave_out)
@@ -70,8 +68,7 @@ pub fn fit(
   input.check_share(share)
 
   // Wildness is in standard deviations, whatever the model's scaling is.
-  scaled = measure_columns(rows, names, :unit_variance)
-  check_vanishing(scaled, scaling)
+  scaled = columns.measure_all(rows, names, :unit_variance, scaling)
   left_out = wildness.wildest(rows, scaled, leave_out)
   Model { ..fit_whole(without(rows, left_out), names, share, scaling), left_out }
 }
@@ -114,48 +111,25 @@ fn fit_whole(rows: [List<F64>], names: [Text], share: F64, scaling: Scaling) -> 
   }
 
   // Refusing a good one takes a column's deviation, or a kept variance, that a float can't hold.
-  spec columns_fit = every at in 0..names.size { columns.fits(values_at(rows, at), scaling) }
   claim if is_valid {
-    if measure_columns(rows, names, scaling) returns measured {
-      columns_fit
-        and succeeds
-          == (is_wide_enough(rows, names.size, scaling)
-            and kept_variances(decompose_varying(rows, measured).singulars, rows.size, share)
-              .all(variance => spread.is_normal(variance)))
+    if columns.measure_all(rows, names, scaling, scaling) returns measured {
+      spec variances = kept_variances(decompose_varying(rows, measured).singulars, rows.size, share)
+      succeeds == variances.all(variance => spread.is_normal(variance))
     } else {
-      fails and not columns_fit
+      fails
+        and not (columns.all_fit(rows, names.size, scaling)
+          and columns.is_wide_enough(rows, names.size, scaling))
     }
   }
 
   claim if succeeds { result.left_out.is_empty() }
 
   // A column is set aside exactly when only rounding moves it, and then it has no weight.
-  claim if succeeds {
-    result.columns.size == names.size and every at, column in result.columns {
-      column.name == names[at] and column.is_constant == constants.is_constant(values_at(rows, at))
-    }
-  }
-
+  claim if succeeds { columns.describe(result.columns, rows, names) }
   claim if succeeds {
     every component in result.components {
       every at, column in result.columns {
         if column.is_constant { component.weights[at] == 0.0 }
-      }
-    }
-  }
-
-  // New rows are compared with a constant column's mean, so every training row has to agree with
-  // it.
-  claim if succeeds {
-    every at, column in result.columns {
-      if column.is_constant { constants.stands_for(column.mean(), values_at(rows, at)) }
-    }
-  }
-
-  claim if succeeds {
-    every at, column in result.columns {
-      if rows.all(row => row[at] == rows[0][at]) {
-        column.is_constant and column.mean() == rows[0][at]
       }
     }
   }
@@ -183,7 +157,7 @@ fn fit_whole(rows: [List<F64>], names: [Text], share: F64, scaling: Scaling) -> 
       if 3 <= rows.size < 10 * result.columns.count(column => not column.is_constant) {
         max(
           result.typical_distance,
-          holdout.measure(sorted_points(rows, result.columns), result.components.size).distance,
+          holdout.measure(points.sorted(rows, result.columns), result.components.size).distance,
         )
       } else {
         result.typical_distance
@@ -194,8 +168,7 @@ fn fit_whole(rows: [List<F64>], names: [Text], share: F64, scaling: Scaling) -> 
   input.check_table(rows, names)
   input.check_share(share)
 
-  measured = measure_columns(rows, names, scaling)
-  check_vanishing(measured, scaling)
+  measured = columns.measure_all(rows, names, scaling, scaling)
   svd.Decomposition { singulars, noise } = decompose_varying(rows, measured)
   values = singulars.map(singular => singular.value)
   all_shares = spread.shares_of(singulars)
@@ -224,7 +197,7 @@ fn fit_whole(rows: [List<F64>], names: [Text], share: F64, scaling: Scaling) -> 
   var baseline_distance = typical_distance
   var losses = surprise.training_losses(singulars[kept..], rows.size, varying.size)
   if holdout.is_short(rows.size, varying.size) {
-    held_out = holdout.measure(sorted_points(rows, measured), kept)
+    held_out = holdout.measure(points.sorted(rows, measured), kept)
     baseline_distance = max(typical_distance, held_out.distance)
     losses = List.filled_by(varying.size, index => max(losses[index], held_out.losses[index]))
   }
@@ -246,77 +219,18 @@ fn fit_whole(rows: [List<F64>], names: [Text], share: F64, scaling: Scaling) -> 
   }
 }
 
-fn measure_columns(rows: [List<F64>], names: [Text], scaling: Scaling) -> List<Column>
-    fails TableProblem {
-  proved require input.is_table(rows, names)
-
-  claim succeeds or fails :spread_out_of_range
-  claim succeeds == every at in 0..names.size { columns.fits(values_at(rows, at), scaling) }
-  claim if succeeds {
-    result.size == names.size and every at, column in result {
-      column.name == names[at]
-        and column.is_constant == constants.is_constant(values_at(rows, at))
-        and column.is_vanishing() == columns.vanishes(values_at(rows, at))
-        and if column.is_constant { constants.stands_for(column.mean(), values_at(rows, at)) }
-    }
-  }
-
-  claim if succeeds {
-    every at, column in result {
-      if rows.all(row => row[at] == rows[0][at]) {
-        column.is_constant and column.mean() == rows[0][at]
-      }
-    }
-  }
-
-  var measured = List<Column>()
-  for at, name in names {
-    column = columns.measure(name, values_at(rows, at), scaling) else fail :spread_out_of_range
-    measured.push(column)
-  }
-
-  measured
-}
-
-// Whether no column vanishes, or else the table isn't scaled, and a wider one varies too.
-spec fn is_wide_enough(rows: [List<F64>], width: Int, scaling: Scaling) -> Bool {
-  (every at in 0..width { not columns.vanishes(values_at(rows, at)) })
-    or (scaling is :center_only and any at in 0..width {
-      not constants.is_constant(values_at(rows, at)) and not columns.vanishes(values_at(rows, at))
-    })
-}
-
-// A vanishing column can't be scaled, or have a component. Beside a wider one, it needs neither.
-fn check_vanishing(measured: [Column], scaling: Scaling) fails TableProblem {
-  if not measured.any(column => column.is_vanishing()) { return }
-  has_wider = measured.any(column => not column.is_constant and not column.is_vanishing())
-  if scaling is :unit_variance or not has_wider { fail :spread_out_of_range }
-}
-
-fn values_at(rows: [List<F64>], at: Int) -> List<F64> { rows.map(row => row[at]) }
-
 // Decomposes the centered and scaled table, without its constant columns.
 fn decompose_varying(rows: [List<F64>], measured: [Column]) -> svd.Decomposition {
   claim svd.is_descending(result.singulars)
 
-  svd.decompose(sorted_points(rows, measured))
-}
-
-// Where variances tie or nearly do, rounding picks the directions and their signs. Sorting keeps
-// the rows' order out of that, and out of which rows are held out together.
-fn sorted_points(rows: [List<F64>], measured: [Column]) -> List<List<F64>> {
-  // Adding 0 turns -0 into 0, since a sort can't tell them apart.
-  varying = varying_positions(measured)
-  var points = rows.map(row => varying.map(at => measured[at].standardize(row[at]) + 0.0))
-  points.sort()
-  points
+  svd.decompose(points.sorted(rows, measured))
 }
 
 // Returns the root mean square of the rows' distances, each as a score measures it.
 fn typical_distance_of(rows: [List<F64>], measured: [Column], directions: [List<F64>]) -> F64 {
   varying = varying_positions(measured)
   distances = rows.map(row => {
-    point = varying.map(at => measured[at].standardize(row[at]))
+    point = points.of_row(row, measured, varying)
     vectors.length(subspace.lost_from(directions, point))
   })
 
@@ -331,18 +245,6 @@ fn kept_variances(singulars: [svd.Singular], row_count: Size, share: F64) -> Lis
 
   kept = selection.count_to_keep(spread.shares_of(singulars), share)
   spread.variances_of(singulars[..kept], row_count)
-}
-
-fn varying_positions(measured: [Column]) -> List<Int> {
-  claim result.size == measured.count(column => not column.is_constant)
-  claim every at in result { 0 <= at < measured.size and not measured[at].is_constant }
-  claim every i, at in result {
-    every j in 0..i { result[j] < at }
-  }
-
-  claim every at, column in measured { column.is_constant or result.has(at) }
-
-  List.filled_by(measured.size, at => at).filter(at => not measured[at].is_constant)
 }
 
 // Puts the constant columns back into a direction among the varying ones, and fixes its sign.

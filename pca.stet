@@ -7,13 +7,13 @@ pub module
 part fitting, naming, projecting, scoring, explaining, watching, watch_laws
 
 import math
-import ./columns
-import ./constants
+import ./columns { varying_positions }
 import ./holdout
 import ./input
 import ./linear/subspace
 import ./linear/svd
 import ./linear/vectors
+import ./points
 import ./ranking
 import ./rate
 import ./rounding { ModelRounding, RowRounding, least_surprise }

@@ -17,7 +17,7 @@ pub fn Model.project(self, row: [F64]) -> List<F64> fails RowProblem {
   }
 
   input.check_row(row, @columns.size)
-  refuse_overflow(subspace.coordinates_of(@directions, @standardize(row)))
+  refuse_overflow(subspace.coordinates_of(@directions, @point_of(row)))
 }
 
 // Turns coordinates back into a whole row in the table's own units, constant columns included.
@@ -55,7 +55,7 @@ type Projection {
 
 fn Model.projection_of(self, row: [F64]) -> Projection fails RowProblem {
   input.check_row(row, @columns.size)
-  point = @standardize(row)
+  point = @point_of(row)
   coordinates = subspace.coordinates_of(@directions, point)
   lost = refuse_overflow(subspace.lost_given(@directions, point, coordinates))
   distance = vectors.length(lost)
@@ -83,10 +83,7 @@ fn Model.changed_constants(self, row: [F64]) -> List<Text> {
   names
 }
 
-// Turns a row into a point, which is its varying columns, centered and scaled.
-fn Model.standardize(self, row: [F64]) -> List<F64> {
-  @varying.map(at => @columns[at].standardize(row[at]))
-}
+fn Model.point_of(self, row: [F64]) -> List<F64> { points.of_row(row, @columns, @varying) }
 
 fn Model.lost_from(self, point: [F64]) -> List<F64> { subspace.lost_from(@directions, point) }
 

@@ -24,8 +24,8 @@ pub fn Model.score(self, row: [F64], tolerance: Tolerance = default_tolerance) -
   // A good row is refused only if its own distance overflows, whatever the tolerance is.
   claim if input.is_row(row, @columns.size) {
     succeeds
-      == (input.is_row(@lost_from(@standardize(row)), @varying.size)
-        and vectors.length(@lost_from(@standardize(row))).is_finite())
+      == (input.is_row(@lost_from(@point_of(row)), @varying.size)
+        and vectors.length(@lost_from(@point_of(row))).is_finite())
   }
 
   // A change in a column that was set aside never goes unnoticed.
@@ -61,7 +61,7 @@ pub fn Model.score(self, row: [F64], tolerance: Tolerance = default_tolerance) -
   }
 
   claim if succeeds {
-    spec point = @standardize(row)
+    spec point = @point_of(row)
     spec coordinates = subspace.coordinates_of(@directions, point)
     spec rounding = @rounding.of_row(row, @columns, @varying, point, coordinates)
     result.limit == min(
@@ -75,7 +75,7 @@ pub fn Model.score(self, row: [F64], tolerance: Tolerance = default_tolerance) -
 
   // The distance is what projecting the row and rebuilding it loses, before it's scaled back.
   claim if succeeds {
-    identical(result.distance, vectors.length(@lost_from(@standardize(row))))
+    identical(result.distance, vectors.length(@lost_from(@point_of(row))))
   }
 
   projection = @projection_of(row)

@@ -1,6 +1,6 @@
 // Finds a table's wildest rows, for a fit to leave out.
 
-import ./columns { Column }
+import ./columns { Column, varying_positions }
 import ./linear/vectors
 import ./ranking { beats }
 
@@ -71,7 +71,7 @@ fn of_row(row: [F64], scaled: [Column]) -> F64 {
 fn in_order_of_value(rows: [List<F64>], scaled: [Column]) -> List<Int> {
   claim are_distinct(result, rows.size) and every at in 0..rows.size { result.has(at) }
 
-  varying = List.filled_by(scaled.size, at => at).filter(at => not scaled[at].is_constant)
+  varying = varying_positions(scaled)
   List
     .filled_by(rows.size, at => at)
     .sorted_by(at => (varying.map(column => rows[at][column]), rows[at].map(value => value.bits())))

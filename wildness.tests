@@ -1,11 +1,9 @@
 import ./pca
 import ./columns
-import ./tests/helpers { expect_near, slab }
+import ./tests/helpers { expect_near, names_for, slab }
 
 fn scaled_columns(rows: [List<F64>]) -> List<Column> {
-  List.filled_by(rows[0].size, at => {
-    columns.measure("x", rows.map(row => row[at]), :unit_variance) else panic("the spread fits")
-  })
+  columns.measure_all(rows, names_for(rows[0].size), :unit_variance, :center_only)
 }
 
 test "wildness is the furthest value's standard deviations, and a constant column adds none" {
