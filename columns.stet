@@ -171,14 +171,6 @@ spec fn sample_deviation(values: [F64]) -> F64 {
   deviation_of(values, origin, half_offset_of(values, origin))
 }
 
-// Whether some of the varying columns are over a thousand times as wide as others, once scaled.
-internal fn are_uneven(measured: [Column]) -> Bool {
-  widths =
-    measured.filter(column => not column.is_constant).map(column => column.deviation / column.scale)
-  widest = vectors.largest_magnitude(widths)
-  widths.any(width => width < 1e-3 * widest)
-}
-
 // Returns the lowest value and the highest. -0 counts as below 0, whichever comes first.
 fn range_of(values: [F64]) -> (F64, F64) {
   claim if every value in values { value.is_finite() } {
@@ -209,6 +201,9 @@ fn deviation_of(values: [F64], origin: F64, half_offset: F64) -> F64 {
 fn half_difference(a: F64, b: F64) -> F64 { 0.5 * a - 0.5 * b }
 
 pub fn Column.mean(self) -> F64 { @restore(0.0) }
+
+// Returns the column's standard deviation, once it's scaled.
+internal fn Column.width(self) -> F64 { @deviation / @scale }
 
 // Whether the column varies by too little to be scaled.
 internal fn Column.is_vanishing(self) -> Bool {

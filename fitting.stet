@@ -113,8 +113,8 @@ fn fit_whole(rows: [List<F64>], names: [Text], share: F64, scaling: Scaling) -> 
   // Refusing a good one takes a column's deviation, or a kept variance, that a float can't hold.
   claim if is_valid {
     if columns.measure_all(rows, names, scaling, scaling) returns measured {
-      spec variances = kept_variances(decompose_varying(rows, measured).singulars, rows.size, share)
-      succeeds == variances.all(variance => spread.is_normal(variance))
+      spec kept = kept_variances(decompose_varying(rows, measured).singulars, rows.size, share)
+      succeeds == kept.all(variance => spread.is_normal(variance))
     } else {
       fails
         and not (columns.all_fit(rows, names.size, scaling)
@@ -169,49 +169,24 @@ fn fit_whole(rows: [List<F64>], names: [Text], share: F64, scaling: Scaling) -> 
   input.check_share(share)
 
   measured = columns.measure_all(rows, names, scaling, scaling)
-  svd.Decomposition { singulars, noise } = decompose_varying(rows, measured)
-  values = singulars.map(singular => singular.value)
-  all_shares = spread.shares_of(singulars)
-  variances = kept_variances(singulars, rows.size, share)
-  kept = variances.size
-  if not variances.all(variance => spread.is_in_range(variance)) { fail :spread_out_of_range }
-
-  components = List.filled_by(kept, at => Component {
-    variance: variances[at],
-    share: all_shares[at],
-    weights: weights_by_column(singulars[at].direction, measured),
-  })
-
+  whole = decompose_varying(rows, measured)
+  components = choose_components(whole.singulars, measured, rows.size, share)
   varying = varying_positions(measured)
   directions = components.map(component => varying.map(at => component.weights[at]))
 
-  // The decomposition is only exact to the widest column's last digits. If all that it dropped is
-  // noise, a far narrower column's losses may be under those, so the rows are measured one by one.
-  is_too_fine = kept == singulars.size and kept < varying.size and columns.are_uneven(measured)
-  typical_distance = if is_too_fine {
-    typical_distance_of(rows, measured, directions)
-  } else {
-    vectors.length(values[kept..]).hypot(noise) / F64(rows.size).sqrt()
-  }
-
-  var baseline_distance = typical_distance
-  var losses = surprise.training_losses(singulars[kept..], rows.size, varying.size)
-  if holdout.is_short(rows.size, varying.size) {
-    held_out = holdout.measure(points.sorted(rows, measured), kept)
-    baseline_distance = max(typical_distance, held_out.distance)
-    losses = List.filled_by(varying.size, index => max(losses[index], held_out.losses[index]))
-  }
-
-  rounding = ModelRounding.new(measured, singulars, rows.size, variances, directions)
-  usual = surprise.usual_of(directions, losses, rounding.noise)
+  training = typical.of_training_rows(rows, measured, whole, directions)
+  baseline = baseline_of(training, rows, measured, components.size)
+  variances = components.map(component => component.variance)
+  rounding = ModelRounding.new(measured, whole.singulars, rows.size, variances, directions)
+  usual = surprise.usual_of(directions, baseline.losses, rounding.noise)
 
   Model {
     left_out: [],
     columns: measured,
     components,
-    all_shares,
-    typical_distance,
-    baseline_distance,
+    all_shares: spread.shares_of(whole.singulars),
+    typical_distance: training.distance,
+    baseline_distance: baseline.distance,
     varying,
     directions,
     usual,
@@ -226,15 +201,24 @@ fn decompose_varying(rows: [List<F64>], measured: [Column]) -> svd.Decomposition
   svd.decompose(points.sorted(rows, measured))
 }
 
-// Returns the root mean square of the rows' distances, each as a score measures it.
-fn typical_distance_of(rows: [List<F64>], measured: [Column], directions: [List<F64>]) -> F64 {
-  varying = varying_positions(measured)
-  distances = rows.map(row => {
-    point = points.of_row(row, measured, varying)
-    vectors.length(subspace.lost_from(directions, point))
-  })
+// Makes components of the fewest leading directions that reach `share`.
+fn choose_components(
+  singulars: [svd.Singular],
+  measured: [Column],
+  row_count: Size,
+  share: F64,
+) -> List<Component> fails TableProblem {
+  proved require svd.is_descending(singulars)
 
-  vectors.root_mean_square(distances, F64(rows.size))
+  variances = kept_variances(singulars, row_count, share)
+  if not variances.all(variance => spread.is_in_range(variance)) { fail :spread_out_of_range }
+
+  shares = spread.shares_of(singulars)
+  List.filled_by(variances.size, at => Component {
+    variance: variances[at],
+    share: shares[at],
+    weights: weights_by_column(singulars[at].direction, measured),
+  })
 }
 
 // Returns the variances of the fewest leading directions that reach `share`.
@@ -260,4 +244,11 @@ fn weights_by_column(direction: [F64], measured: [Column]) -> List<F64> {
   for index, at in varying_positions(measured) { by_column[at] = direction[index].clamp(-1.0, 1.0) }
   prove every weight in by_column { not (weight.abs() > 1.0) }
   weights.oriented(by_column)
+}
+
+// Returns what a new row is compared with. That's what the training rows lose, or in a short table
+// what they lose when they're held out of a model with `kept` components, if that's more.
+fn baseline_of(training: Typical, rows: [List<F64>], measured: [Column], kept: Size) -> Typical {
+  if not holdout.is_short(rows.size, varying_positions(measured).size) { return training }
+  training.at_least(holdout.measure(points.sorted(rows, measured), kept))
 }

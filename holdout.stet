@@ -5,6 +5,7 @@
 import ./linear/subspace
 import ./linear/svd
 import ./linear/vectors
+import ./typical { Typical }
 
 // Each group costs another decomposition, and a short table may take five times as long in all.
 const group_count = 3
@@ -12,9 +13,6 @@ const group_count = 3
 pub fn is_short(row_count: Size, varying_count: Size) -> Bool {
   3 <= row_count < 10 * varying_count
 }
-
-// The root mean square of the held-out points' distances, and of their losses in each column.
-pub data Typical { distance: F64, losses: List<F64> }
 
 // Measures each point against the first `kept` directions of the groups that it isn't in. The
 // points are a table's centered and scaled rows, sorted, and aren't all 0.

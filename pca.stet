@@ -20,6 +20,7 @@ import ./rounding { ModelRounding, RowRounding, least_surprise }
 import ./selection
 import ./spread
 import ./surprise
+import ./typical { Typical }
 import ./weights
 import ./wildness
 

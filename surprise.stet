@@ -1,6 +1,5 @@
 // How surprising a loss is in each column.
 
-import ./linear/svd
 import ./linear/vectors
 
 // A column with no more freedom than this is rebuilt whole.
@@ -24,21 +23,6 @@ pub fn usual_of(directions: [List<F64>], losses: [F64], noise: F64) -> List<Usua
     freedom = max(1.0 - squares[at], 0.0)
     Usual { freedom, loss: max(losses[at], noise * freedom.sqrt()) }
   })
-}
-
-// Returns the root mean square of the training rows' losses in each column. They lose just what
-// lies along the directions that were dropped, so it's much quicker than rebuilding them.
-pub fn training_losses(dropped: [svd.Singular], row_count: Size, width: Size) -> List<F64> {
-  claim result.size == width
-
-  // Measuring in the largest value keeps the squares in range.
-  unit = vectors.largest_magnitude(dropped.map(singular => singular.value))
-  var squares = List.filled(width, 0.0)
-  for singular in dropped {
-    vectors.add_squares(edit squares, singular.direction, singular.value / unit)
-  }
-
-  squares.map(square => unit * (square / F64(row_count)).sqrt())
 }
 
 pub fn Usual.is_whole(self) -> Bool { @freedom <= whole_freedom }
