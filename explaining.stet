@@ -20,6 +20,7 @@ pub data Explanation {
 // All that's measured of one row.
 type Examined {
   projection: Projection,
+  score: Score,           // That of the same projection.
   losses: List<F64>,      // The projection's `lost`, made exact enough to judge each column by.
   allowances: List<F64>,  // What rounding could add to each loss.
   surprises: List<F64>,   // One for each varying column. It's infinite if it overflows.
@@ -50,7 +51,7 @@ pub fn Model.explain(self, row: [F64], count: Size) -> Explanation fails RowProb
     }
   }
 
-  Examined { projection, reach, surprises, .. } = @examine(row)
+  Examined { projection, score, reach, surprises, .. } = @examine(row)
 
   // The distance is least where a column loses nothing, which is where the others rebuild just the
   // part of its value that it doesn't rebuild itself.
@@ -66,8 +67,8 @@ pub fn Model.explain(self, row: [F64], count: Size) -> Explanation fails RowProb
   }
 
   Explanation {
-    distance: projection.distance,
-    changed_constants: projection.changed_constants,
+    distance: score.distance,
+    changed_constants: score.changed_constants,
     reach,
     suspects,
   }
@@ -75,12 +76,13 @@ pub fn Model.explain(self, row: [F64], count: Size) -> Explanation fails RowProb
 
 fn Model.examine(self, row: [F64]) -> Examined fails RowProblem {
   claim if input.is_row(row, @columns.size) { succeeds or fails :too_large } else { fails }
-  claim if succeeds { identical(result.projection, @projection_of(row)) }
+  claim if succeeds { @score(row) returns score and identical(result.score, score) }
   claim if succeeds {
     result.reach.is_finite() and result.surprises.size == @varying.size
   }
 
   projection = @projection_of(row)
+  score = @score_of(row, projection, default_tolerance)
   reach = @reach_of(projection.coordinates)
   if not reach.is_finite() { fail :too_large }
 
@@ -93,7 +95,7 @@ fn Model.examine(self, row: [F64]) -> Examined fails RowProblem {
     if not usual.is_whole() and loss > allowances[index] { loss / usual.loss } else { 0.0 }
   })
 
-  Examined { projection, losses, allowances, surprises, reach }
+  Examined { projection, score, losses, allowances, surprises, reach }
 }
 
 fn Model.reach_of(self, coordinates: [F64]) -> F64 {

@@ -50,7 +50,6 @@ type Projection {
   lost: List<F64>,  // How the rebuilt point differs from the point.
   distance: F64,
   rounding: RowRounding,
-  changed_constants: List<Text>,
 }
 
 fn Model.projection_of(self, row: [F64]) -> Projection fails RowProblem {
@@ -62,25 +61,7 @@ fn Model.projection_of(self, row: [F64]) -> Projection fails RowProblem {
   if not distance.is_finite() { fail :too_large }
 
   rounding = @rounding.of_row(row, @columns, @varying, point, coordinates)
-  changed_constants = @changed_constants(row)
-  Projection { point, coordinates, lost, distance, rounding, changed_constants }
-}
-
-fn Model.changed_constants(self, row: [F64]) -> List<Text> {
-  require row.size == @columns.size
-
-  claim result
-    == range_list(0, @columns.size)
-      .filter(at => @columns[at].is_changed_by(row[at]))
-      .map(at => @columns[at].name)
-  claim result.is_empty() == every at, column in @columns { not column.is_changed_by(row[at]) }
-
-  var names = List<Text>()
-  for at, column in @columns {
-    if column.is_changed_by(row[at]) { names.push(column.name) }
-  }
-
-  names
+  Projection { point, coordinates, lost, distance, rounding }
 }
 
 fn Model.point_of(self, row: [F64]) -> List<F64> { points.of_row(row, @columns, @varying) }

@@ -78,9 +78,17 @@ pub fn Model.score(self, row: [F64], tolerance: Tolerance = default_tolerance) -
     identical(result.distance, vectors.length(@lost_from(@point_of(row))))
   }
 
-  projection = @projection_of(row)
-  distance = projection.distance
+  score = @score_of(row, @projection_of(row), tolerance)
 
+  // A larger baseline never gives a lower limit.
+  prove if score.distance <= tolerance * @typical_distance { score.distance <= score.limit } by {
+    prove not (tolerance * @baseline_distance < tolerance * @typical_distance)
+  }
+
+  score
+}
+
+fn Model.score_of(self, row: [F64], projection: Projection, tolerance: Tolerance) -> Score {
   // No distance is over the largest float, so stopping there changes no verdict.
   allowance = projection.rounding.distance_allowance(@directions, projection.lost)
   limit = min(max(tolerance * @baseline_distance, allowance), F64.max_value())
@@ -88,12 +96,24 @@ pub fn Model.score(self, row: [F64], tolerance: Tolerance = default_tolerance) -
     panic("the baseline distance and rounding's allowance are numbers")
   }
 
-  // A larger baseline never gives a lower limit.
-  prove if distance <= tolerance * @typical_distance { distance <= limit } by {
-    prove not (tolerance * @baseline_distance < tolerance * @typical_distance)
+  Score { distance: projection.distance, limit, changed_constants: @changed_constants(row) }
+}
+
+fn Model.changed_constants(self, row: [F64]) -> List<Text> {
+  require row.size == @columns.size
+
+  claim result
+    == range_list(0, @columns.size)
+      .filter(at => @columns[at].is_changed_by(row[at]))
+      .map(at => @columns[at].name)
+  claim result.is_empty() == every at, column in @columns { not column.is_changed_by(row[at]) }
+
+  var names = List<Text>()
+  for at, column in @columns {
+    if column.is_changed_by(row[at]) { names.push(column.name) }
   }
 
-  Score { distance, limit, changed_constants: take projection.changed_constants }
+  names
 }
 
 // Whether the model describes the row poorly.

@@ -54,7 +54,7 @@ pub fn Model.watch(self, good_rows: [List<F64>], one_in: Int) -> Watch fails Wat
 
 fn Model.measure_good_rows(self, rows: [List<F64>]) -> List<Measures> fails WatchProblem {
   claim succeeds == every row in rows {
-    @examine_to_watch(row) returns examined and examined.projection.changed_constants.is_empty()
+    @examine_to_watch(row) returns examined and examined.score.changed_constants.is_empty()
   }
 
   claim if succeeds {
@@ -70,7 +70,7 @@ fn Model.measure_good_rows(self, rows: [List<F64>]) -> List<Measures> fails Watc
   var measured = List<Measures>()
   for at, row in rows {
     examined = @examine_to_watch(row) catch problem { fail :bad_row(at, problem) }
-    changed = examined.projection.changed_constants
+    changed = examined.score.changed_constants
     if not changed.is_empty() { fail :changed_constants(at, changed) }
     measured.push(examined.measures())
   }
@@ -101,7 +101,7 @@ pub fn Watch.check(self, row: [F64]) -> Verdict fails RowProblem {
 
   claim if succeeds and @model.examine_to_watch(row) returns examined {
     result.is_alarm()
-      == (not examined.projection.changed_constants.is_empty()
+      == (not examined.score.changed_constants.is_empty()
         or @model.is_over(examined, :distance, @limits.distance)
         or @model.is_over(examined, :reach, @limits.reach)
         or @model.is_over(examined, :surprise, @limits.surprise))
@@ -111,7 +111,7 @@ pub fn Watch.check(self, row: [F64]) -> Verdict fails RowProblem {
   Verdict {
     measures: examined.measures(),
     over: Measure.all.filter(measure => @model.is_over(examined, measure, @limits.of(measure))),
-    changed_constants: examined.projection.changed_constants,
+    changed_constants: examined.score.changed_constants,
   }
 }
 
@@ -191,7 +191,7 @@ fn Model.least_surprises(self, examined: Examined) -> List<F64> {
 // Examines a row whose largest surprise is needed, and so mustn't overflow.
 fn Model.examine_to_watch(self, row: [F64]) -> Examined fails RowProblem {
   claim if input.is_row(row, @columns.size) { succeeds or fails :too_large } else { fails }
-  claim if succeeds { identical(result.projection, @projection_of(row)) }
+  claim if succeeds { @score(row) returns score and identical(result.score, score) }
   claim if succeeds { result.measures().are_finite() }
 
   examined = @examine(row)
@@ -201,7 +201,7 @@ fn Model.examine_to_watch(self, row: [F64]) -> Examined fails RowProblem {
 
 fn Examined.measures(self) -> Measures {
   Measures {
-    distance: @projection.distance,
+    distance: @score.distance,
     reach: @reach,
     surprise: vectors.largest_magnitude(@surprises),
   }
