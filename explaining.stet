@@ -42,9 +42,9 @@ pub fn Model.explain(self, row: [F64], count: Size) -> Explanation fails RowProb
     }
   }
 
-  // The suspects are the varying columns that `rank` picks, each with its own surprise.
+  // The suspects are the varying columns that the ranking picks, each with its own surprise.
   claim if succeeds and @examine(row) returns examined {
-    spec ranked = ranking.rank(examined.surprises, count)
+    spec ranked = ranking.largest_above_zero(examined.surprises, count)
     result.suspects.size == ranked.size and every place, suspect in result.suspects {
       suspect.column == @columns[@varying[ranked[place]]].name
         and suspect.surprise == examined.surprises[ranked[place]]
@@ -56,7 +56,7 @@ pub fn Model.explain(self, row: [F64], count: Size) -> Explanation fails RowProb
   // The distance is least where a column loses nothing, which is where the others rebuild just the
   // part of its value that it doesn't rebuild itself.
   from_others = subspace.rebuilt_from_others(@directions, projection.point)
-  suspects = ranking.rank(surprises, count).map(index => Suspect {
+  suspects = ranking.largest_above_zero(surprises, count).map(index => Suspect {
     column: @columns[@varying[index]].name,
     surprise: surprises[index],
     expected: @columns[@varying[index]].restore(from_others[index] / @usual[index].freedom),

@@ -55,7 +55,7 @@ pub fn Model.strongest_columns(self, index: Size, count: Size) -> List<Loading> 
   }
 
   (varying, strengths) = (@varying[..], @directions[index][..])
-  ranked = weights.rank(strengths, count)
+  ranked = weights.strongest_first(strengths, count)
   named = ranked.map(i => Loading { column: @columns[varying[i]].name, weight: strengths[i] })
   prove every place in 0..named.size {
     every i, at in varying {

@@ -92,4 +92,15 @@ pub fn Peaks.clear(edit self, at: Int) {
   }
 }
 
+// Returns the positions of the values that haven't been cleared, in order.
+pub fn Peaks.uncleared(self) -> List<Int> {
+  claim every i, at in result {
+    0 <= at < @values().size and @values()[at] != cleared and every j in 0..i { result[j] < at }
+  }
+
+  claim every at, value in @values() { value == cleared or result.has(at) }
+
+  List.filled_by(@width(), at => at).filter(at => @nodes[@width() + at] != cleared)
+}
+
 fn Peaks.width(self) -> Int { @nodes.size / 2 }

@@ -10,5 +10,6 @@ test "the answers are those of a plain search, as the values are cleared" (steps
     expect peaks.largest() == largest and at == values.find_where(value => value >= floor)
     peaks.clear(at)
     values[at] = cleared
+    expect peaks.uncleared() == List.filled_by(values.size, i => i).filter(i => values[i] >= 0.0)
   }
 }

@@ -1,81 +1,127 @@
 // Ranks values from the largest down, so that rounding isn't what breaks a tie.
+//
+// `largest_first` does all of the package's ranking. Weights and wildnesses each get a place even
+// if they're 0. Surprises and last digits don't, so they go through `largest_above_zero`.
 
 import ./peaks { Peaks, cleared }
 
-// A value that's within this fraction of another ties with it.
+// When two values tie.
+pub type Tie =
+  | relative  // They're within a millionth of the larger, which suits values of any size.
+  | absolute  // They're within 1e-9, which suits weights, since those are at most 1.
+
+pub type Zeros = ranked | dropped
+
 const tie_ratio = 1e-6
+const tie_slack = 1e-9
+
+// Whether `value` is larger than `other`, and doesn't tie with it.
+pub spec fn beats(value: F64, other: F64, tie: Tie) -> Bool {
+  match tie {
+    :relative => (1.0 - 1e-6) * value > other
+    :absolute => value - 1e-9 > other
+  }
+}
 
 // Whether `at` comes next after the positions in `ranked`: of those that are left, it's the first
-// whose value is above 0 and within a millionth of the largest.
-pub spec fn is_next(values: [F64], ranked: [Int], at: Int) -> Bool {
+// whose value no other beats.
+pub spec fn is_next(values: [F64], ranked: [Int], at: Int, tie: Tie) -> Bool {
   0 <= at < values.size
     and not ranked.has(at)
-    and values[at] > 0.0
     and (every other in 0..values.size {
-      ranked.has(other) or not beats(values[other], values[at])
+      ranked.has(other) or not beats(values[other], values[at], tie)
     })
     and every earlier in 0..at {
-      ranked.has(earlier) or values[earlier] == 0.0 or any other in 0..values.size {
-        not ranked.has(other) and beats(values[other], values[earlier])
+      ranked.has(earlier) or any other in 0..values.size {
+        not ranked.has(other) and beats(values[other], values[earlier], tie)
       }
     }
 }
 
-// Whether `value` is larger than `other`, and doesn't tie with it.
-pub spec fn beats(value: F64, other: F64) -> Bool { (1.0 - 1e-6) * value > other }
+// Returns the positions of the `count` largest values, largest first, or of all of them if there
+// are fewer. Of those that tie with the largest that's left, the first comes next.
+pub inline fn largest_first(values: [F64], count: Size, tie: Tie, zeros: Zeros) -> List<Int> {
+  proved require every value in values { value >= 0.0 }
+  proved require zeros is :ranked or tie is :relative  // Or a 0 could get a place by a tie.
 
-// Whether `ranked` is the positions of the `count` largest values, or of all that are above 0.
-pub spec fn is_ranking(ranked: [Int], values: [F64], count: Int) -> Bool {
-  ranked.size <= count
-    and (every place, at in ranked { is_next(values, ranked[..place], at) })
-    and (ranked.size == count or every at, value in values { ranked.has(at) or value == 0.0 })
-}
+  claim every place, at in result { is_next(values, result[..place], at, tie) }
 
-// Returns the positions of the `count` largest values that are above 0, largest first.
-pub fn rank(values: [F64], count: Size) -> List<Int> {
-  require values.all(value => value >= 0.0)
+  // It only stops short if zeros are dropped, and nothing else is left.
+  spec most = min(count, values.size)
+  claim match zeros {
+    :ranked => result.size == most
+    :dropped => result.size <= most
+      and (every at in result { values[at] > 0.0 })
+      and (result.size == most or every at, value in values { result.has(at) or value == 0.0 })
+  }
 
-  claim is_ranking(result, values, count)
-
+  wanted = min(count, values.size)
   var left = Peaks.new(values), ranked = List<Int>()
-  while ranked.size < count {
+  while ranked.size < wanted {
+    invariant ranked.size <= wanted
     invariant left.values().size >= values.size and every at, value in left.values() {
       value == if at >= values.size or ranked.has(at) { cleared } else { values[at] }
     }
 
-    invariant every place, at in ranked { is_next(values, ranked[..place], at) }
+    invariant every place, at in ranked { is_next(values, ranked[..place], at, tie) }
+    invariant zeros is :ranked or every at in ranked { values[at] > 0.0 }
 
     largest = left.largest()
     if largest <= 0.0 { break }
-    proof tie_is_within(largest)
-    at = left.first_reaching((1.0 - tie_ratio) * largest)
-    prove every other in 0..values.size { not beats(left.values()[other], values[at]) } by {
-      tie_grows(left.values()[other], largest)
-    }
 
     prove any other in 0..values.size { not ranked.has(other) and values[other] == largest }
-    prove every earlier in 0..at { beats(largest, left.values()[earlier]) }
-    prove is_next(values, ranked, at)
+    proof tie_is_near(largest, tie)
+    at = left.first_reaching(least_tying(largest, tie))
+    prove at < values.size and not ranked.has(at)
+    prove every other in 0..values.size { not beats(left.values()[other], values[at], tie) } by {
+      tie_grows(left.values()[other], largest, tie)
+    }
+
+    prove every earlier in 0..at { beats(largest, left.values()[earlier], tie) }
+    prove is_next(values, ranked, at, tie)
     ranked.push(at)
     left.clear(at)
   }
 
-  ranked
+  if ranked.size == wanted or zeros is :dropped { return ranked }
+
+  // All that's left is 0 and ties, so it needs no more searching.
+  rest = left.uncleared()[..wanted - ranked.size]
+  prove every at, value in values { ranked.has(at) or value == 0.0 }
+  prove every at in rest { 0 <= at < values.size and not ranked.has(at) }
+  prove every place, at in rest { is_next(values, ranked + rest[..place], at, tie) }
+  ranked + rest
 }
 
-pub proof fn tie_is_within(largest: F64) {
+// Returns the positions of the `count` largest values that are above 0, largest first.
+pub fn largest_above_zero(values: [F64], count: Size) -> List<Int> {
+  require values.all(value => value >= 0.0)
+
+  largest_first(values, count, :relative, :dropped)
+}
+
+// Returns the least value that ties with `largest`.
+pub fn least_tying(largest: F64, tie: Tie) -> F64 {
+  match tie {
+    :relative => (1.0 - tie_ratio) * largest
+    :absolute => largest - tie_slack
+  }
+}
+
+proof fn tie_is_near(largest: F64, tie: Tie) {
   require largest > 0.0
-  claim 0.0 < (1.0 - tie_ratio) * largest <= largest
+  claim cleared < least_tying(largest, tie) <= largest
+  claim if tie is :relative { least_tying(largest, tie) > 0.0 }
 
-  tie_grows(5e-324, largest)
+  tie_grows(5e-324, largest, tie)
 }
 
-proof fn tie_grows(small: F64, large: F64) {
+proof fn tie_grows(small: F64, large: F64, tie: Tie) {
   require small <= large
-  claim (1.0 - tie_ratio) * small <= (1.0 - tie_ratio) * large
+  claim least_tying(small, tie) <= least_tying(large, tie)
 }
 
-test rank {
+test largest_above_zero {
   [1.0, 0.0, 3.0, 2.0], 9        => [2, 3, 0]
   [1.0, 0.0, 3.0, 2.0], 2        => [2, 3]
   [1.0], 0                       => []

@@ -156,7 +156,7 @@ type Coarse {
 // Picks the coarsest columns, by what a last digit of each one's mean is worth. A row's own values
 // needn't count, since their distance from the mean adds far more to the noise.
 fn coarsest(directions: [List<F64>], mean_digits: [F64]) -> List<Coarse> {
-  ranking.rank(mean_digits, coarse_count).map(at => {
+  ranking.largest_above_zero(mean_digits, coarse_count).map(at => {
     var axis = List.filled(mean_digits.size, 0.0)
     axis[at] = 1.0
     var losses = subspace.lost_given(directions, axis, directions.map(direction => direction[at]))

@@ -1,13 +1,10 @@
 // Ranks a component's weights by strength, and fixes its sign.
 
 import ./linear/vectors
-import ./peaks { Peaks, cleared }
+import ./ranking
 
-// Weights whose sizes differ by no more than this are tied. Ties are common, since two scaled
+// Whether `weight` is as strong as `other`, or ties with it. Ties are common, since two scaled
 // columns always get weights of the same size, and rounding mustn't be what breaks them.
-const tie_slack = 1e-9
-
-// Whether `weight` is as strong as `other`, or ties with it.
 pub spec fn matches(weight: F64, other: F64) -> Bool { weight.abs() >= other.abs() - 1e-9 }
 
 // Whether the weight at `at` is the first that no other beats.
@@ -44,53 +41,20 @@ fn strongest(weights: [F64]) -> Size {
   claim result < weights.size
   claim is_strongest(weights, result)
 
-  largest = vectors.largest_magnitude(weights)
-  weights.find_where(weight => weight.abs() >= largest - tie_slack)
+  least = ranking.least_tying(vectors.largest_magnitude(weights), :absolute)
+  weights.find_where(weight => weight.abs() >= least)
     else panic("there's a weight, and none is a NaN")
 }
 
 // Returns the positions of the `count` strongest weights, strongest first, or of all of them if
 // there are fewer.
-pub fn rank(weights: [F64], count: Size) -> List<Int> {
+pub fn strongest_first(weights: [F64], count: Size) -> List<Int> {
   proved require every weight in weights { -1.0 <= weight <= 1.0 }
 
   claim result.size == min(count, weights.size)
   claim every place, at in result { is_next(weights, result[..place], at) }
 
-  var left = Peaks.new(weights.map(weight => weight.abs())), ranked = List<Int>()
-  for done in 0..min(count, weights.size) {
-    invariant ranked.size == done
-    invariant left.values().size >= weights.size and every at, size in left.values() {
-      size == if at >= weights.size or ranked.has(at) { cleared } else { weights[at].abs() }
-    }
-
-    invariant every place, at in ranked { is_next(weights, ranked[..place], at) }
-
-    proof one_is_left(ranked, weights.size)
-    largest = left.largest()
-    prove any other in 0..weights.size { not ranked.has(other) and weights[other].abs() == largest }
-    prove cleared < largest - tie_slack <= largest
-    at = left.first_reaching(largest - tie_slack)
-    prove at < weights.size and not ranked.has(at)
-    prove every other in 0..weights.size {
-      ranked.has(other) or matches(weights[at], weights[other])
-    } by {
-      if not ranked.has(other) { prove weights[other].abs() <= largest }
-    }
-
-    prove is_next(weights, ranked, at)
-    ranked.push(at)
-    left.clear(at)
-  }
-
-  ranked
-}
-
-proof fn one_is_left(ranked: [Int], size: Int) {
-  require ranked.size < size
-  claim any at in 0..size { not ranked.has(at) }
-
-  if every at in 0..size { ranked.has(at) } { pigeonhole(range_list(0, size), at => at, ranked) }
+  ranking.largest_first(weights.map(weight => weight.abs()), count, :absolute, :ranked)
 }
 
 // A direction and its opposite explain the same variation. This returns the one whose strongest

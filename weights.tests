@@ -1,4 +1,4 @@
-test rank {
+test strongest_first {
   [0.1, -0.9, 0.4], 2               => [1, 2]
   [0.1, -0.9, 0.4], 9               => [1, 2, 0]
   [0.1, -0.9, 0.4], 0               => []
@@ -25,7 +25,7 @@ test "a direction and its opposite are oriented alike" (steps: Weights) {
 test "ranking agrees with a stable sort by size" (steps: Weights) {
   weights = steps.map(step => F64(step) / 128.0)
   positions = List.filled_by(weights.size, i => i)
-  expect rank(weights, weights.size) == positions.sorted_by(i => -weights[i].abs())
+  expect strongest_first(weights, weights.size) == positions.sorted_by(i => -weights[i].abs())
 }
 
 // Each step is 0.4e-9, so a weight ties with those that are up to two steps stronger.
@@ -39,5 +39,5 @@ test "ranking agrees with a plain search, where ties run in chains or reach 0" (
     left.remove(first else panic("the strongest ties with itself"))
   })
 
-  expect rank(weights, weights.size) == expected
+  expect strongest_first(weights, weights.size) == expected
 }

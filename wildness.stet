@@ -2,7 +2,10 @@
 
 import ./columns { Column, varying_positions }
 import ./linear/vectors
-import ./ranking { beats }
+import ./ranking
+
+// Whether one row's wildness is larger than another's, and doesn't tie with it.
+spec fn beats(wildness: F64, other: F64) -> Bool { ranking.beats(wildness, other, :relative) }
 
 // Whether `listed` is `count` different rows, and no row that's listed later than one of them, or
 // not at all, is wilder than it without a tie.
@@ -39,7 +42,7 @@ pub fn wildest(rows: [List<F64>], scaled: [Column], count: Size) -> List<Int> {
 
   // If the count splits a tie, the table's order mustn't decide which rows go, or it would change
   // the model. It only decides how they're listed.
-  var chosen = rank_among(wildnesses, in_order_of_value(rows, scaled), count)
+  var chosen = wildest_among(wildnesses, in_order_of_value(rows, scaled), count)
   spec unsorted = chosen
   chosen.sort()
   prove every at in unsorted {
@@ -48,7 +51,7 @@ pub fn wildest(rows: [List<F64>], scaled: [Column], count: Size) -> List<Int> {
     }
   }
 
-  rank_among(wildnesses, chosen, count)
+  wildest_among(wildnesses, chosen, count)
 }
 
 pub fn of_rows(rows: [List<F64>], scaled: [Column]) -> List<F64> {
@@ -78,8 +81,9 @@ fn in_order_of_value(rows: [List<F64>], scaled: [Column]) -> List<Int> {
 }
 
 // Returns the `count` wildest of `positions`, wildest first. Ties go in the order that they're in.
-fn rank_among(wildnesses: [F64], positions: [Int], count: Size) -> List<Int> {
+fn wildest_among(wildnesses: [F64], positions: [Int], count: Size) -> List<Int> {
   proved require are_distinct(positions, wildnesses.size)
+  require count <= positions.size, positions.all(at => wildnesses[at] >= 0.0)
 
   claim result.size == count and are_distinct(result, wildnesses.size)
   claim every at in result { positions.has(at) }
@@ -92,7 +96,7 @@ fn rank_among(wildnesses: [F64], positions: [Int], count: Size) -> List<Int> {
   claim if positions.is_sorted() { ties_keep_order(result, wildnesses) }
 
   among = positions.map(at => wildnesses[at])
-  indexes = rank(among, count)
+  indexes = ranking.largest_first(among, count, :relative, :ranked)
   ranked = indexes.map(index => positions[index])
   prove every place in 0..=ranked.size {
     every index, at in positions { ranked[..place].has(at) == indexes[..place].has(index) }
@@ -107,25 +111,6 @@ fn rank_among(wildnesses: [F64], positions: [Int], count: Size) -> List<Int> {
   }
 
   ranked
-}
-
-// A ranking stops short of the values that are 0, but rows with no wildness have to go too.
-fn rank(wildnesses: [F64], count: Size) -> List<Int> {
-  claim are_wildest(result, wildnesses, count)
-  claim ties_keep_order(result, wildnesses)
-
-  ranked = ranking.rank(wildnesses, count)
-  zeros = List.filled_by(wildnesses.size, at => at).filter(at => wildnesses[at] == 0.0)
-  prove ties_keep_order(ranked, wildnesses)
-  prove every i, at in zeros {
-    every j in 0..i { zeros[j] < at }
-  }
-
-  prove every at in ranked { beats(wildnesses[at], 0.0) } by {
-    ranking.tie_is_within(wildnesses[at])
-  }
-
-  ranked + zeros[..count - ranked.size]
 }
 
 // Whether these are different positions in a list of that size.
