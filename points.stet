@@ -3,7 +3,7 @@
 import ./columns { Column, varying_positions }
 
 // `varying` is the positions of the varying columns.
-pub fn of_row(row: [F64], measured: [Column], varying: [Int]) -> List<F64> {
+pub inline fn of_row(row: [F64], measured: [Column], varying: [Int]) -> List<F64> {
   varying.map(at => measured[at].standardize(row[at]))
 }
 

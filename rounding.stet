@@ -74,9 +74,7 @@ pub fn ModelRounding.of_row(
   own_shifts = varying.map(at => digits_off * digit_of(row[at], measured[at]))
   var shifts = @tilts.at(coordinates)
   for at, own in own_shifts { shifts[at] = max(shifts[at], own) }
-
-  // The point is shrunk first, since its own length may overflow.
-  noise = @noise + vectors.length(point.map(value => svd.noise_ratio * value))
+  noise = @noise + vectors.scaled_length(point, svd.noise_ratio)
   RowRounding { noise, own_shifts, shifts }
 }
 

@@ -20,10 +20,13 @@ pub fn largest_magnitude(numbers: [F64]) -> F64 {
 }
 
 // Returns the Euclidean length. It's right even where the squares would overflow or underflow.
-pub fn length(vector: [F64]) -> F64 {
-  largest = largest_magnitude(vector)
+pub fn length(vector: [F64]) -> F64 { scaled_length(vector, 1.0) }
+
+// Returns the length of the vector times a positive `factor`, even if its own length overflows.
+pub inline fn scaled_length(vector: [F64], factor: F64) -> F64 {
+  largest = factor * largest_magnitude(vector)
   if largest == 0.0 { return 0.0 }
-  largest * math.sum_of(vector, x => (x / largest) * (x / largest)).sqrt()
+  largest * math.sum_of(vector, x => (factor * x / largest) * (factor * x / largest)).sqrt()
 }
 
 // Returns the root of the sum of the squares over `count`. It's right even where the length would
@@ -66,4 +69,5 @@ expect length([]) == 0.0
 expect length([3.0, -4.0]) == 5.0
 expect length([3e200, -4e200]).is_near(5e200, 1e185)
 expect length([3e-200, -4e-200]).is_near(5e-200, 1e-215)
+expect scaled_length([1.2e308, -1.6e308], 0.5).is_near(1e308, 1e293)
 expect root_mean_square([1.5e308, -1.5e308, 1.5e308, 1.5e308], 4.0) == 1.5e308
