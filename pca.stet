@@ -4,7 +4,7 @@
 
 pub module
 
-part fitting, naming, projecting, scoring, explaining, watching, watch_laws
+part fitting, naming, projecting, scoring, explaining, watching, laws
 
 import math
 import ./columns { varying_positions }

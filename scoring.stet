@@ -28,13 +28,6 @@ pub fn Model.score(self, row: [F64], tolerance: Tolerance = default_tolerance) -
         and vectors.length(@lost_from(@point_of(row))).is_finite())
   }
 
-  // A change in a column that was set aside never goes unnoticed.
-  claim if succeeds {
-    every at, column in @columns {
-      if column.is_changed_by(row[at]) { result.is_poor() }
-    }
-  }
-
   // Just the constant columns that changed are listed, in the table's order.
   claim if succeeds {
     result.changed_constants
@@ -55,7 +48,8 @@ pub fn Model.score(self, row: [F64], tolerance: Tolerance = default_tolerance) -
     not result.is_poor()
   }
 
-  // One that's beyond the tolerance is always flagged, unless rounding could explain that.
+  // One that changes a constant is always flagged, and so is one that's beyond the tolerance,
+  // unless rounding could explain that.
   claim if succeeds {
     result.is_poor() == (result.distance > result.limit or not keeps_constants)
   }

@@ -1,6 +1,48 @@
-// A watch's rules that take several calls to state. Their proofs need its private parts.
+// Rules that take several calls to state. Each is a public proof, and none of this is ever run.
 
 part of pca
+
+// Whatever a model was trained on and is asked to rebuild, a column that never varied in training
+// comes back with its value.
+pub proof fn rebuild_after_fit(
+  rows: [List<F64>],
+  names: [Text],
+  share: F64,
+  scaling: Scaling,
+  coordinates: [F64],
+) {
+  claim if fit(rows, names, share, scaling) returns model
+      and model.rebuild(coordinates) returns rebuilt {
+    every at in 0..names.size {
+      if rows.all(row => row[at] == rows[0][at]) { rebuilt[at] == rows[0][at] }
+    }
+  }
+}
+
+// No training row counts as changing a constant column, whether or not others were left out.
+pub proof fn remaining_rows_keep_constants(
+  rows: [List<F64>],
+  names: [Text],
+  share: F64,
+  scaling: Scaling,
+  leave_out: Size,
+) {
+  claim if fit(rows, names, share, scaling, leave_out) returns model {
+    every at, row in rows {
+      if not model.left_out.has(at) and model.score(row) returns score {
+        score.changed_constants.is_empty()
+      }
+    }
+  }
+}
+
+// A new row's constant columns have no effect on its coordinates.
+pub proof fn constants_are_not_projected(model: Model, a: [F64], b: [F64]) {
+  require a.size == model.columns.size, b.size == a.size
+  require every at, column in model.columns { column.is_constant or identical(a[at], b[at]) }
+
+  claim if model.project(a) returns from_a and model.project(b) returns from_b { from_a == from_b }
+}
 
 // At most one in N of a watch's own good rows raises an alarm.
 pub proof fn few_good_rows_alarm(model: Model, good_rows: [List<F64>], one_in: Int) {
