@@ -8,6 +8,7 @@ part fitting, naming, projecting, scoring, explaining, watching, laws
 
 import math
 import ./columns { varying_positions }
+import ./flagging
 import ./holdout
 import ./input
 import ./linear/subspace

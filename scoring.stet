@@ -121,29 +121,13 @@ pub fn Model.poor_rows(
   tolerance: Tolerance = default_tolerance,
 ) -> List<Int> fails TableProblem {
   claim succeeds == every row in rows { @score(row, tolerance) returns _ }
-  claim if fails {
-    fails :bad_row(at, _) and 0 <= at < rows.size and not (@score(rows[at], tolerance) returns _)
-  }
-
-  // A row is listed exactly when its score is poor.
   claim if succeeds {
-    every at, row in rows {
-      if @score(row, tolerance) returns score { result.has(at) == score.is_poor() }
-    }
+    flagging.lists_flagged(result, rows, row => @score(row, tolerance).is_poor())
   }
 
-  // Nothing else is listed, and nothing twice.
-  claim if succeeds {
-    every i, at in result {
-      0 <= at < rows.size and every j in 0..i { result[j] < at }
-    }
+  claim if fails problem {
+    flagging.names_refused(problem, rows, row => @score(row, tolerance).is_poor())
   }
 
-  var positions = List<Int>()
-  for at, row in rows {
-    score = @score(row, tolerance) catch problem { fail :bad_row(at, problem) }
-    if score.is_poor() { positions.push(at) }
-  }
-
-  positions
+  flagging.flagged_rows(rows, row => @score(row, tolerance).is_poor())
 }

@@ -121,31 +121,15 @@ pub fn Verdict.is_alarm(self) -> Bool { not @over.is_empty() or not @changed_con
 // Returns the positions of the rows that raise an alarm, in order. It only fails with `:bad_row`.
 pub fn Watch.alarming_rows(self, rows: [List<F64>]) -> List<Int> fails TableProblem {
   claim succeeds == every row in rows { @check(row) returns _ }
-  claim if fails {
-    fails :bad_row(at, _) and 0 <= at < rows.size and not (@check(rows[at]) returns _)
-  }
-
-  // A row is listed exactly when it raises an alarm.
   claim if succeeds {
-    every at, row in rows {
-      if @check(row) returns verdict { result.has(at) == verdict.is_alarm() }
-    }
+    flagging.lists_flagged(result, rows, row => @check(row).is_alarm())
   }
 
-  // Nothing else is listed, and nothing twice.
-  claim if succeeds {
-    every i, at in result {
-      0 <= at < rows.size and every j in 0..i { result[j] < at }
-    }
+  claim if fails problem {
+    flagging.names_refused(problem, rows, row => @check(row).is_alarm())
   }
 
-  var positions = List<Int>()
-  for at, row in rows {
-    verdict = @check(row) catch problem { fail :bad_row(at, problem) }
-    if verdict.is_alarm() { positions.push(at) }
-  }
-
-  positions
+  flagging.flagged_rows(rows, row => @check(row).is_alarm())
 }
 
 pub fn Measures.of(self, measure: Measure) -> F64 {
