@@ -2,7 +2,9 @@
 
 import pca
 import random
-import ./helpers { Height, Percent, Source, Width, names_for, random_table, uneven_table }
+import ./helpers {
+  Height, Percent, Source, Width, names_for, random_table, uneven_table, with_offsets,
+}
 
 test "among 200 sensors, a watch keeps its rate, and finds a broken one or a far row" {
   set_time_limit(120s)
@@ -112,9 +114,7 @@ test "a good row's last digits raise no alarm, however coarse they are" (
 ) {
   var rng = random.new(seed)
   digits = each(1, 16, 30)
-  offsets = List.filled_by(width, _ => F64(10.0).powi(rng.below(digits)))
-  rows =
-    uneven_table(seed, height, width).map(row => List.filled_by(width, at => row[at] + offsets[at]))
+  rows = with_offsets(uneven_table(seed, height, width), digits, edit rng)
   model = pca.fit(rows, names_for(width), each(0.5, 0.999, 1.0), scaling)
   for row in [rows[0], model.rebuild(model.project(rows[1]))] {
     watch = model.watch(List.filled(5, row), 2)

@@ -2,7 +2,7 @@
 
 import pca
 import random
-import ./helpers { Height, Source, Width, dot, names_for, random_table }
+import ./helpers { Height, Source, Width, dot, names_for, random_table, with_offsets }
 
 const epoch = 1.7e9
 
@@ -67,9 +67,7 @@ test "a score and a watch allow for the same rounding in distance" (
   scaling: pca.Scaling,
 ) {
   var rng = random.new(seed)
-  offsets = List.filled_by(width, _ => F64(10.0).powi(rng.below(16)))
-  rows =
-    random_table(seed, height, width).map(row => List.filled_by(width, at => row[at] + offsets[at]))
+  rows = with_offsets(random_table(seed, height, width), 16, edit rng)
   model = pca.fit(rows, names_for(width), 0.8, scaling)
   watch = model.watch(List.filled(5, model.columns.map(column => column.mean())), 2)
 

@@ -1,6 +1,9 @@
 import pca
 import random
-import ./helpers { Height, Width, dot, expect_near, expect_same_model, names_for, random_table }
+import ./helpers {
+  Height, Width, dot, expect_near, expect_same_model, names_for, random_table, repeated,
+  without_rows,
+}
 
 const awkward: List<F64> = [
   0.0,
@@ -24,6 +27,21 @@ const awkward: List<F64> = [
   -8e307,
   1.7e308,
 ]
+
+fn row_from(pool: [F64], edit rng: random.Rng, width: Int) -> List<F64> {
+  List.filled_by(width, _ => pool[rng.below(pool.size)])
+}
+
+// Each table draws on just a few of the numbers, so that ties and constant columns are common.
+fn awkward_table(edit rng: random.Rng, height: Int, width: Int) -> List<List<F64>> {
+  pool = rng.sample(awkward, rng.between(2, 4))
+  List.filled_by(height, _ => row_from(pool, edit rng, width))
+}
+
+// Whether some value is large or small enough to excuse a refusal.
+fn has_extreme(row: [F64]) -> Bool {
+  row.any(value => value != 0.0 and not (1e-140 < value.abs() < 1e140))
+}
 
 // The base-10 logarithm of the standard deviation, which is worked out from each pair of values.
 fn log_deviation(values: [F64]) -> F64 {
@@ -66,7 +84,6 @@ fn verdict_on(rows: [List<F64>], scaling: pca.Scaling) -> Verdict {
   if most < high and least - 20.0 > low { :fits } else { :depends_on_the_components }
 }
 
-// Each table draws on just a few of the numbers, so that ties and constant columns are common.
 test "a table of awkward numbers gets a sound model, or is refused" (
   seed: u32,
   height: Height,
@@ -74,11 +91,10 @@ test "a table of awkward numbers gets a sound model, or is refused" (
   scaling: pca.Scaling,
 ) {
   var rng = random.new(seed)
-  pool = rng.sample(awkward, rng.between(2, 4))
-  rows = List.filled_by(height, _ => List.filled_by(width, _ => pool[rng.below(pool.size)]))
+  rows = awkward_table(edit rng, height, width)
   model = pca.fit(rows, names_for(width), each(0.7, 1.0), scaling) catch problem {
     expect problem == :spread_out_of_range
-    expect pool.any(number => number != 0.0 and not (1e-140 < number.abs() < 1e140))
+    expect rows.any(row => has_extreme(row))
     expect verdict_on(rows, scaling) != :fits
     return
   }
@@ -106,19 +122,16 @@ test "an awkward table's wildest rows are left out, unless a spread doesn't fit"
   scaling: pca.Scaling,
 ) {
   var rng = random.new(seed)
-  pool = rng.sample(awkward, rng.between(2, 4))
-  var rows = List.filled_by(height + 1, _ => List.filled_by(width, _ => pool[rng.below(pool.size)]))
+  var rows = awkward_table(edit rng, height + 1, width)
   (names, count) = (names_for(width), rng.between(1, height - 1))
   model = pca.fit(rows, names, 0.7, scaling, count) catch problem {
     expect problem == :spread_out_of_range
-    expect pool.any(number => number != 0.0 and not (1e-140 < number.abs() < 1e140))
+    expect rows.any(row => has_extreme(row))
     return
   }
 
   expect deviations_fit(rows, scaling) and model.left_out.size == count
-  var remaining = copy rows
-  for at in reverse model.left_out.sorted() { _ = remaining.remove(at) }
-  expect_same_model(model, pca.fit(remaining, names, 0.7, scaling))
+  expect_same_model(model, pca.fit(without_rows(rows, model.left_out), names, 0.7, scaling))
 
   rng.shuffle(edit rows)
   shuffled = pca.fit(rows, names, 0.7, scaling, count)
@@ -127,8 +140,7 @@ test "an awkward table's wildest rows are left out, unless a spread doesn't fit"
 }
 
 fn huge_table(size: F64, repeats: Int) -> List<List<F64>> {
-  block: List<List<F64>> = [[size, 1.0], [0.0, 2.0], [size, 5.0], [0.0, 3.0]]
-  List.filled_by(4 * repeats, at => copy block[at % 4])
+  repeated([[size, 1.0], [0.0, 2.0], [size, 5.0], [0.0, 3.0]], repeats)
 }
 
 test "a scaled column whose standard deviation fits is accepted, however many rows it has" {
@@ -196,7 +208,7 @@ test "any row of awkward numbers gets finite answers, or is too large" (
 ) {
   model = pca.fit(random_table(seed, height, width), names_for(width), 0.8, scaling)
   var rng = random.new(seed)
-  row = List.filled_by(width, _ => awkward[rng.below(awkward.size)])
+  row = row_from(awkward, edit rng, width)
   (score, rebuilt) = (model.score(row), model.rebuild(model.project(row))) catch problem {
     expect problem == :too_large and row.any(value => value.abs() > 1e300)
     return
@@ -215,10 +227,9 @@ test "an awkward model and any tolerance give a finite limit, or the row is too 
   width: Width,
 ) {
   var rng = random.new(seed)
-  pool = rng.sample(awkward, rng.between(2, 4))
-  rows = List.filled_by(height, _ => List.filled_by(width, _ => pool[rng.below(pool.size)]))
+  rows = awkward_table(edit rng, height, width)
   model = pca.fit(rows, names_for(width), 0.7, :unit_variance) catch :spread_out_of_range { return }
-  row = List.filled_by(width, _ => awkward[rng.below(awkward.size)])
+  row = row_from(awkward, edit rng, width)
   score = model.score(row, each(0.0, 3.0, F64.max_value())) catch problem {
     expect problem == :too_large
     expect model.columns.any(column => { row.any(value => (value / column.scale).abs() > 1e307) })
@@ -236,20 +247,19 @@ test "an awkward model explains and watches any row with finite numbers, or the 
   scaling: pca.Scaling,
 ) {
   var rng = random.new(seed)
-  pool = rng.sample(awkward, rng.between(2, 4))
-  rows = List.filled_by(height, _ => List.filled_by(width, _ => pool[rng.below(pool.size)]))
+  rows = awkward_table(edit rng, height, width)
   model = pca.fit(rows, names_for(width), each(0.7, 1.0), scaling) catch :spread_out_of_range {
     return
   }
 
-  watch = model.watch(rows + rows + rows, 2)
+  watch = model.watch(repeated(rows, 3), 2)
   expect pca.Measure.all.all(measure => watch.limits.of(measure).is_finite())
   expect 2 * watch.alarming_rows(rows).size <= height
 
-  row = List.filled_by(width, _ => awkward[rng.below(awkward.size)])
+  row = row_from(awkward, edit rng, width)
   (explanation, verdict) = (model.explain(row, width), watch.check(row)) catch problem {
     expect problem == :too_large
-    expect (row + pool).any(value => value != 0.0 and not (1e-140 < value.abs() < 1e140))
+    expect has_extreme(row) or rows.any(trained => has_extreme(trained))
     return
   }
 

@@ -1,3 +1,5 @@
+// The tables and comparisons that several files share.
+
 import pca
 import random
 
@@ -45,6 +47,23 @@ pub fn uneven_table(seed: u32, height: Int, width: Int) -> List<List<F64>> {
   var rng = random.new(seed)
   units = List.filled_by(width, _ => F64(10.0).powi(rng.below(15)))
   List.filled_by(height, _ => units.map(unit => unit * rng.normal()))
+}
+
+// Adds a power of ten to each column, with an exponent under `powers`, to coarsen its last digits.
+pub fn with_offsets(rows: [List<F64>], powers: Int, edit rng: random.Rng) -> List<List<F64>> {
+  offsets = rows[0].map(_ => F64(10.0).powi(rng.below(powers)))
+  rows.map(row => List.filled_by(row.size, at => row[at] + offsets[at]))
+}
+
+pub fn repeated(rows: [List<F64>], times: Int) -> List<List<F64>> {
+  List.filled_by(times * rows.size, at => copy rows[at % rows.size])
+}
+
+// Deletes the listed rows, as a user would by hand.
+pub fn without_rows(rows: [List<F64>], listed: [Int]) -> List<List<F64>> {
+  var remaining = copy rows
+  for at in reverse listed.sorted() { _ = remaining.remove(at) }
+  remaining
 }
 
 // The slab spreads widely in x, by 1 in y and by 0.1 in z. It isn't short.

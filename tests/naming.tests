@@ -2,18 +2,18 @@ import pca
 import ./helpers { Height, Width, expect_near, names_for, random_table }
 
 // The first direction is (2, 0, 3, -6) / 7, and its strongest weight is then made positive.
-fn line_model() -> pca.Model {
+fn sevenths_model() -> pca.Model {
   pca.fit([[0.0, 1.0, 0.0, 0.0], [2.0, 1.0, 3.0, -6.0]], ["a", "fixed", "b", "c"], 0.9)
 }
 
 test "the strongest columns are named, with their signed weights" {
-  strongest = line_model().strongest_columns(0, 2)
+  strongest = sevenths_model().strongest_columns(0, 2)
   expect strongest.map(loading => loading.column) == ["c", "b"]
   expect_near(strongest.map(loading => loading.weight), [6.0 / 7.0, -3.0 / 7.0], 1e-15)
 }
 
 test "a constant column is never among them" {
-  expect line_model().strongest_columns(0, 99).map(loading => loading.column) == ["c", "b", "a"]
+  expect sevenths_model().strongest_columns(0, 99).map(loading => loading.column) == ["c", "b", "a"]
 }
 
 test "tied columns go in the table's order" (seed: u32, height: Height) {

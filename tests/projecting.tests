@@ -2,12 +2,12 @@ import pca
 import ./helpers { Height, Percent, Width, dot, expect_near, names_for, random_table }
 
 // These lie on a line through (13, 5, 24), in the direction (0.6, 0, 0.8).
-fn line_model() -> pca.Model {
+fn slanted_model() -> pca.Model {
   pca.fit([[10.0, 5.0, 20.0], [13.0, 5.0, 24.0], [16.0, 5.0, 28.0]], ["x", "fixed", "y"], 0.9)
 }
 
 test "a new row is measured from the training data's mean" {
-  model = line_model()
+  model = slanted_model()
   expect_near(model.project([13.0, 5.0, 24.0]), [0.0], 1e-13)
   expect_near(model.project([73.0, 5.0, 104.0]), [100.0], 1e-13)
 }
@@ -19,7 +19,7 @@ test "a new row is scaled by the training data's deviations" {
 }
 
 test "a rebuilt row is the nearest one on the line, with the constant put back" {
-  model = line_model()
+  model = slanted_model()
   expect_near(model.rebuild(model.project([12.0, 99.0, 31.0])), [16.0, 5.0, 28.0], 1e-13)
 }
 
@@ -81,7 +81,7 @@ test "a model with no components rebuilds the constants" {
 }
 
 test "bad rows and coordinates are refused" {
-  model = line_model()
+  model = slanted_model()
   expect model.project([1.0, 2.0]) fails :wrong_size(3, 2)
   expect model.project([1.0, F64.nan(), 3.0]) fails :not_finite(1)
   expect model.rebuild([1.0, 5.0, 3.0]) fails :wrong_size(1, 3)
@@ -89,7 +89,7 @@ test "bad rows and coordinates are refused" {
 }
 
 test "an answer that would overflow is refused" {
-  expect line_model().project([1.7e308, 5.0, 1.7e308]) fails :too_large
+  expect slanted_model().project([1.7e308, 5.0, 1.7e308]) fails :too_large
   model = pca.fit([[0.0], [100.0]], ["x"], 0.9, :unit_variance)
   expect model.rebuild([1e308]) fails :too_large
 }

@@ -1,6 +1,8 @@
 import pca
 import random
-import ./helpers { Height, Percent, Width, dot, names_for, random_table, uneven_table }
+import ./helpers {
+  Height, Percent, Width, dot, names_for, random_table, repeated, uneven_table, with_offsets,
+}
 
 // The component is the x axis, and every training row is 1 away from it. The table isn't short.
 fn strip_model() -> pca.Model {
@@ -10,10 +12,6 @@ fn strip_model() -> pca.Model {
   }
 
   pca.fit(rows, ["x", "y", "fixed"], 0.95)
-}
-
-fn repeated(rows: [List<F64>], times: Int) -> List<List<F64>> {
-  List.filled_by(times * rows.size, at => copy rows[at % rows.size])
 }
 
 test "a row is poor beyond three times the typical distance" {
@@ -182,7 +180,7 @@ test "the typical distance is the training rows', however uneven the columns are
 // The rows are 1 from the component, and the one that's scored is 25 from it.
 test "a long table with a wide column doesn't hide a poor row" {
   block: List<List<F64>> = [[-1e9, 1.0], [-1e9, -1.0], [1e9, 1.0], [1e9, -1.0]]
-  model = pca.fit(List.filled_by(100_000, at => copy block[at % 4]), ["dollars", "degrees"], 0.9)
+  model = pca.fit(repeated(block, 25_000), ["dollars", "degrees"], 0.9)
   expect model.score([0.0, 25.0]).is_poor()
 }
 
@@ -256,9 +254,7 @@ test "a rebuilt row is never flagged, however coarse its columns' last digits ar
   scaling: pca.Scaling,
 ) {
   var rng = random.new(seed)
-  offsets = List.filled_by(width, _ => F64(10.0).powi(rng.below(30)))
-  rows =
-    uneven_table(seed, height, width).map(row => List.filled_by(width, at => row[at] + offsets[at]))
+  rows = with_offsets(uneven_table(seed, height, width), 30, edit rng)
   model = pca.fit(rows, names_for(width), each(0.5, 0.999, 1.0), scaling)
   rebuilt = model.rebuild(model.components.map(kept => kept.variance.sqrt() * rng.normal()))
   expect not model.score(rebuilt, 0.0).is_poor()

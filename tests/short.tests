@@ -1,6 +1,6 @@
 import pca
 import random
-import ./helpers { Height, Percent, Source, Width, names_for, random_table }
+import ./helpers { Height, Percent, Source, Width, line_model, names_for, random_table, repeated }
 
 fn expect_good_verdicts(model: pca.Model, edit source: Source) {
   expect model.poor_rows(source.draw(200)).size <= 4
@@ -24,8 +24,7 @@ test "so does one that rebuilds its training rows perfectly" {
 }
 
 test "a short table whose relation is exact still flags a small departure" {
-  rows = List.filled_by(6, at => [1.0, 2.0, -1.0].map(slope => slope * F64(at + 1)))
-  model = pca.fit(rows, names_for(3), 0.95)
+  model = line_model()
   score = model.score([3.0, 6.001, -3.0])
   expect score.is_poor() and score.distance.is_near(0.000577, 5e-7)
   expect not model.score([10.0, 20.0, -10.0]).is_poor()
@@ -54,7 +53,7 @@ test "few good rows are flagged, whatever the table's shape, the share and the r
   var rng = random.new(seed)
   (height, width, repeats) = (rng.between(12, 40), rng.between(20, 120), rng.between(1, 3))
   var source = Source.new(seed, width)
-  rows = source.draw(height).flat_map(row => List.filled(repeats, row))
+  rows = repeated(source.draw(height), repeats)
   model = pca.fit(rows, names_for(width), F64(percent) / 100.0, scaling)
   expect model.poor_rows(source.draw(100)).size <= 10
 }

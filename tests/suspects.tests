@@ -2,7 +2,7 @@ import pca
 import random
 import ./helpers {
   Height, Percent, Width, expect_near, line_model, names_for, random_table, slab, slab_model,
-  uneven_table,
+  uneven_table, with_offsets,
 }
 
 fn named(model: pca.Model, row: [F64], count: Size = 99) -> List<Text> {
@@ -123,9 +123,7 @@ test "a rebuilt row has no suspects, however far out it is or coarse its last di
 ) {
   var rng = random.new(seed)
   (digits, reach) = (each(1, 30), each(0.0, 1.0, 1e12))
-  offsets = List.filled_by(width, _ => F64(10.0).powi(rng.below(digits)))
-  rows =
-    uneven_table(seed, height, width).map(row => List.filled_by(width, at => row[at] + offsets[at]))
+  rows = with_offsets(uneven_table(seed, height, width), digits, edit rng)
   model = pca.fit(rows, names_for(width), each(0.5, 0.999, 1.0), scaling)
   rebuilt = model.rebuild(model.components.map(kept => reach * kept.variance.sqrt() * rng.normal()))
   expect named(model, rebuilt).is_empty()

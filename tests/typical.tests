@@ -2,7 +2,7 @@
 
 import pca
 import random
-import ./helpers { Height, Width, names_for }
+import ./helpers { Height, Width, names_for, repeated }
 
 fn typical_of_scores(model: pca.Model, rows: [List<F64>]) -> F64 {
   var length = 0.0
@@ -13,7 +13,7 @@ fn typical_of_scores(model: pca.Model, rows: [List<F64>]) -> F64 {
 test "rows that are all 0.5 away are typically 0.5 away" {
   wide = each(1e19, 1e100)
   block: List<List<F64>> = [[-wide, 0.0], [-wide, 1.0], [wide, 0.0], [wide, 1.0]]
-  model = pca.fit(List.filled_by(20, at => copy block[at % 4]), ["x", "y"], 0.95)
+  model = pca.fit(repeated(block, 5), ["x", "y"], 0.95)
   expect model.components.size == 1 and model.all_shares.size == 1
   expect model.typical_distance.is_near(0.5, 1e-15) and model.baseline_distance.is_near(0.5, 1e-15)
 }

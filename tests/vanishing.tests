@@ -2,7 +2,9 @@
 
 import pca
 import random
-import ./helpers { Height, Percent, Width, expect_near, names_for, random_table, slab, variances }
+import ./helpers {
+  Height, Percent, Width, expect_near, names_for, random_table, slab, variances, without_rows,
+}
 
 // Channel 53 never goes above 6.2e-316, and those after it are 0.
 fn simulated_peaks() -> List<List<F64>> {
@@ -66,7 +68,7 @@ test "without scaling, columns that are too narrow to matter never cost the othe
   percent: Percent,
 ) {
   var rng = random.new(seed)
-  var plain = random_table(seed, height, width)
+  plain = random_table(seed, height, width)
   var rows = copy plain, names = names_for(width)
   for extra in 0..rng.between(1, 4) {
     exponent = if rng.below(2) == 0 { rng.between(-1074, -1026) } else { rng.between(-1025, -80) }
@@ -77,8 +79,7 @@ test "without scaling, columns that are too narrow to matter never cost the othe
 
   share = F64(percent) / 100.0
   model = pca.fit(rows, names, share, leave_out: each(0, rng.below(height - 1)))
-  for at in reverse model.left_out.sorted() { _ = plain.remove(at) }
-  expected = pca.fit(plain, names_for(width), share)
+  expected = pca.fit(without_rows(plain, model.left_out), names_for(width), share)
   expect_near(variances(model), variances(expected), 1e-12 * expected.components[0].variance)
   for index, component in model.components {
     weights =

@@ -2,7 +2,7 @@
 
 import pca
 import random
-import ./helpers { Height, Width, expect_same_model, names_for, random_table }
+import ./helpers { Height, Width, expect_same_model, names_for, random_table, without_rows }
 
 // Half of these tables have just a few whole numbers, so that ties, repeated rows, constant columns
 // and a wildness of 0 are all common.
@@ -82,8 +82,7 @@ test "the model is the one that deleting the listed rows gives" (
   var rng = random.new(seed)
   (rows, share) = (drawn_table(edit rng, height, width), each(0.8, 1.0))
   model = pca.fit(rows, names_for(width), share, scaling, rng.below(height - 1))
-  remaining = staying(height, model.left_out).map(at => copy rows[at])
-  by_hand = pca.fit(remaining, names_for(width), share, scaling)
+  by_hand = pca.fit(without_rows(rows, model.left_out), names_for(width), share, scaling)
   expect_same_model(model, by_hand)
   for row in rows {
     expect model.score(row) == by_hand.score(row)
