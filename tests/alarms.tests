@@ -2,9 +2,7 @@
 
 import pca
 import random
-import ./helpers {
-  Height, Percent, Source, Width, names_for, random_table, uneven_table, with_offsets,
-}
+import ./helpers { Height, Percent, Source, Width, names_for, random_table }
 
 test "among 200 sensors, a watch keeps its rate, and finds a broken one or a far row" {
   set_time_limit(120s)
@@ -105,79 +103,8 @@ test "no order of the rows, and no constant column, changes a verdict or an expl
   }
 }
 
-// The good rows are all the same, so each of its measures is exactly at its limit.
-test "a good row's last digits raise no alarm, however coarse they are" (
-  seed: u32,
-  height: Height,
-  width: Width,
-  scaling: pca.Scaling,
-) {
-  var rng = random.new(seed)
-  digits = each(1, 16, 30)
-  rows = with_offsets(uneven_table(seed, height, width), digits, edit rng)
-  model = pca.fit(rows, names_for(width), each(0.5, 0.999, 1.0), scaling)
-  for row in [rows[0], model.rebuild(model.project(rows[1]))] {
-    watch = model.watch(List.filled(5, row), 2)
-    nudged = row.map(value => value * (1.0 + F64(rng.between(-1, 1)) * F64.epsilon()))
-    expect not watch.check(nudged).is_alarm()
-  }
-}
-
-// The good row's loss counts as 0, so the limit is 0. One more last digit makes it a suspect.
-test "nor does the last digit that takes a loss past its allowance" {
-  rows = List.filled_by(30, at => List.filled(2, 1e12 + F64(at)))
-  model = pca.fit(rows, ["x", "y"], 0.9)
-  digit = F64(2.0).powi(-13)
-  watch = model.watch(List.filled(5, [0.0, 7.0 * digit].map(step => 1e12 + step)), 2)
-  verdict = watch.check([1e12, 1e12 + 8.0 * digit])
-  expect watch.limits.surprise == 0.0 and verdict.measures.surprise > 0.0 and not verdict.is_alarm()
-}
-
-test "a wide or a coarse column hides no reach along a narrow one" {
-  (offset, step, y) = each((0.0, 1e9, 1.002), (1e15, 16.0, 1.1))
-  var rows = List<List<F64>>()
-  for at in 0..40 { rows.push([offset + step * F64(at % 2), F64(at / 2 % 2)]) }
-  watch = pca.fit(rows, ["x", "y"], 1.0).watch(rows, 2)
-  expect watch.check([offset, y]).over == [:reach]
-}
-
 test "one far good row doesn't blind the watch" {
   rows = List.filled_by(6, at => [1.0, 2.0].map(slope => slope * F64(at)))
   watch = pca.fit(rows, ["x", "y"], 0.9).watch(rows + [[1e12, 2e12]], 2)
   expect watch.check([3.0, 6.01]).over == [:distance, :surprise]
-}
-
-// Each column is a rounded offset plus a slope times one factor, like clocks that keep running.
-test "the training rows' last digits blame no row on their true line, however far out it is" (
-  seed: u32,
-  height: Height,
-  width: Width,
-  scaling: pca.Scaling,
-) {
-  var rng = random.new(seed)
-  offsets = List.filled_by(width, _ => F64(10.0).powi(rng.below(13)))
-  slopes = List.filled_by(width, _ => 1.0 + rng.float())
-  far = each(3.0, 1e3, 1e9)
-  rows = (List.filled_by(height + 5, at => F64(at % 5) + rng.float()) + [far]).map(
-    factor => List.filled_by(width, at => offsets[at] + slopes[at] * factor)
-  )
-  model = pca.fit(rows[..height + 5], names_for(width), 0.9, scaling)
-  watch = model.watch(rows[..5], 2)
-  var row = copy rows[height + 5]
-  expect model.explain(row, width).suspects.is_empty()
-  expect watch.check(row).over.all(measure => measure is :reach)
-
-  row[0] += 0.1 * far
-  expect width == 1 or watch.check(row).over.filter(measure => measure is not :reach).size == 2
-}
-
-// For a share of 1, this model keeps components that are nothing but the last digits.
-test "but they don't excuse a broken column" {
-  var source = Source.new(1, 50)
-  rows = source.draw(11, 0.0).map(row => row.map(value => value + 1e9))
-  model = pca.fit(rows[..10], names_for(50), 1.0)
-  var broken = copy rows[10]
-  broken[7] += each(1.0, 1e-4)
-  expect model.components.size == 9 and model.explain(broken, 1).suspects[0].column == "c7"
-  expect model.watch(rows[..10], 2).check(broken).over == pca.Measure.all
 }

@@ -114,3 +114,8 @@ pub fn Source.draw(
     @mixes.map(mix => dot(mix, factors) + noise * @rng.normal())
   })
 }
+
+// The names of a row's suspects, in order.
+pub fn named(model: pca.Model, row: [F64], count: Size = 99) -> List<Text> {
+  model.explain(row, count).suspects.map(suspect => suspect.column)
+}

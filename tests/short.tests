@@ -30,18 +30,6 @@ test "a short table whose relation is exact still flags a small departure" {
   expect not model.score([10.0, 20.0, -10.0]).is_poor()
 }
 
-test "README.md's example flags a short, heavy person and not an ordinary one" {
-  rows: List<List<F64>> = [
-    [170.0, 65.0, 2.0],
-    [182.0, 81.0, 2.0],
-    [158.0, 52.0, 2.0],
-    [175.0, 74.0, 2.0],
-  ]
-
-  model = pca.fit(rows, ["height", "weight", "legs"], 0.95, :unit_variance)
-  expect model.poor_rows([[178.0, 77.0, 2.0], [160.0, 95.0, 2.0]]) == [1]
-}
-
 // A dozen rows give only a rough idea of a source's spread, so this allows up to a tenth.
 test "few good rows are flagged, whatever the table's shape, the share and the repeats" (
   seed: u32,

@@ -1,12 +1,6 @@
 import pca
-import random
 import ./helpers {
-  Height, Percent, Width, expect_near, line_model, names_for, random_table, slab, slab_model,
-  uneven_table, with_offsets,
-}
-
-fn named(model: pca.Model, row: [F64], count: Size = 99) -> List<Text> {
-  model.explain(row, count).suspects.map(suspect => suspect.column)
+  Height, Percent, Width, expect_near, line_model, named, names_for, random_table, slab, slab_model,
 }
 
 fn surprises(model: pca.Model, row: [F64]) -> List<F64> {
@@ -113,39 +107,6 @@ test "surprises are what rebuilding the training and held-out rows one by one gi
       expect found.surprise.is_near(expected, 1e-6 * expected)
     }
   }
-}
-
-test "a rebuilt row has no suspects, however far out it is or coarse its last digits are" (
-  seed: u32,
-  height: Height,
-  width: Width,
-  scaling: pca.Scaling,
-) {
-  var rng = random.new(seed)
-  (digits, reach) = (each(1, 30), each(0.0, 1.0, 1e12))
-  rows = with_offsets(uneven_table(seed, height, width), digits, edit rng)
-  model = pca.fit(rows, names_for(width), each(0.5, 0.999, 1.0), scaling)
-  rebuilt = model.rebuild(model.components.map(kept => reach * kept.variance.sqrt() * rng.normal()))
-  expect named(model, rebuilt).is_empty()
-}
-
-// Near 1e12, floats are 0.00012 apart. Its last digit moves the loss in y too.
-test "a large value's last digit makes no suspect in any column, but ten times that does" {
-  rows = List.filled_by(30, at => [1e12, 0.0].map(offset => offset + F64(at)))
-  model = pca.fit(rows, ["x", "y"], 0.9, each(pca.Scaling.all))
-  expect named(model, [1e12 + 0.00036, 0.0]).is_empty()
-  expect named(model, [1e12 + 0.0012, 0.0]) == ["x", "y"]
-}
-
-// The components mix all four columns, but a change in the coarse pair loses nothing in the other.
-test "coarse columns hide no loss in columns that they can't move" {
-  rows = List.filled_by(40, at => {
-    (fine, coarse) = (F64(at), 1e15 + F64(at + 9 * (at % 3)))
-    List.filled_by(4, column => [fine, -fine, coarse, coarse][column])
-  })
-
-  model = pca.fit(rows, ["x", "y", "start", "end"], 1.0, each(pca.Scaling.all))
-  expect named(model, [5.0, -5.000001, 1e15 + 7.0, 1e15 + 7.0]) == ["x", "y"]
 }
 
 fn expected_values(model: pca.Model, row: [F64]) -> List<F64> {

@@ -1,13 +1,54 @@
-// The typical distance, beside a column that's far wider than the others.
+// The typical distance. short.tests has the baseline of a table with few rows.
 
 import pca
 import random
-import ./helpers { Height, Width, names_for, repeated }
+import ./helpers { Height, Percent, Width, dot, names_for, random_table, repeated, uneven_table }
 
 fn typical_of_scores(model: pca.Model, rows: [List<F64>]) -> F64 {
   var length = 0.0
   for row in rows { length = length.hypot(model.score(row).distance) }
   length / F64(rows.size).sqrt()
+}
+
+test "a distance is what rebuilding loses, and the typical one is the training rows'" (
+  seed: u32,
+  height: Height,
+  width: Width,
+  percent: Percent,
+  scaling: pca.Scaling,
+) {
+  rows = random_table(seed, height, width)
+  model = pca.fit(rows, names_for(width), F64(percent) / 100.0, scaling)
+  var squares = 0.0
+  for row in rows {
+    rebuilt = model.rebuild(model.project(row))
+    lost =
+      List.filled_by(width, at => ((row[at] - rebuilt[at]) / model.columns[at].scale).powi(2)).sum()
+    expect model.score(row).distance.is_near(lost.sqrt(), 1e-9)
+    squares += lost
+  }
+
+  expect model.typical_distance.is_near((squares / F64(height)).sqrt(), 1e-9)
+  expect 9 * model.poor_rows(rows).size <= height
+}
+
+test "the typical distance includes a column that's too narrow to be a direction" {
+  rows: List<List<F64>> = [[-1e11, 0.5], [-1e11, -0.5], [1e11, 0.5], [1e11, -0.5]]
+  model = pca.fit(rows, ["milliseconds", "volts"], 0.9)
+  expect model.score(rows[0]).distance.is_near(0.5, 1e-4)
+  expect model.typical_distance.is_near(0.5, 1e-4)
+}
+
+test "the typical distance is the training rows', however uneven the columns are" (
+  seed: u32,
+  height: Height,
+  width: Width,
+) {
+  rows = uneven_table(seed, height, width)
+  model = pca.fit(rows, names_for(width), each(0.9, 1.0))
+  distances = rows.map(row => model.score(row).distance)
+  typical = (dot(distances, distances) / F64(height)).sqrt()
+  expect model.typical_distance.is_near(typical, 1e-14 * model.components[0].variance.sqrt())
 }
 
 test "rows that are all 0.5 away are typically 0.5 away" {
