@@ -1,6 +1,8 @@
+// Columns that are set aside as constant.
+
 import pca
 import random
-import ./helpers { Height, expect_near, names_for, random_table }
+import ./helpers { Height, Width, expect_near, names_for, random_table }
 
 const summed = 0.30000000000000004  // What 0.1 + 0.2 comes to.
 
@@ -104,4 +106,29 @@ test "a column that only rounding moves changes no component, distance or limit"
   expect model.constant_columns() == ["fixed"] and model.components == expected
   expect model.typical_distance == plain.typical_distance
   for index, row in rows { expect model.score(row) == plain.score(plain_rows[index]) }
+}
+
+test "a constant column is listed, and changes nothing else" (
+  seed: u32,
+  height: Height,
+  width: Width,
+  place: u8,
+  scaling: pca.Scaling,
+) {
+  var rows = random_table(seed, height, width), names = names_for(width)
+  var expected = pca.fit(rows, names, 0.9, scaling).components
+  at = Int(place) % (width + 1)
+  names.insert(at, "fixed")
+  for edit row in rows { row.insert(at, 0.1) }
+  for edit component in expected { component.weights.insert(at, 0.0) }
+
+  model = pca.fit(rows, names, 0.9, scaling)
+  expect model.constant_columns() == ["fixed"]
+  expect model.components == expected
+}
+
+test "a table that never varies needs no components" {
+  model = pca.fit([[1.0, 2.0], [1.0, 2.0]], ["b", "a"], 0.9, each(pca.Scaling.all))
+  expect model.components.is_empty() and model.kept_share() == 1.0
+  expect model.constant_columns() == ["b", "a"]
 }

@@ -1,3 +1,5 @@
+// Numbers near the largest and smallest floats, and which spreads are refused.
+
 import pca
 import random
 import ./helpers {
@@ -268,4 +270,8 @@ test "an awkward model explains and watches any row with finite numbers, or the 
   for suspect in explanation.suspects {
     expect 0.0 < suspect.surprise <= verdict.measures.surprise and suspect.expected.is_finite()
   }
+}
+
+test "a variance that floats can't hold is refused" {
+  expect pca.fit([[0.0], [each(1e200, 1e-200)]], ["a"], 0.9) fails :spread_out_of_range
 }

@@ -1,3 +1,5 @@
+// Components: their directions, variances, number and signs.
+
 import math
 import pca
 import random
@@ -134,31 +136,6 @@ test "columns that say the same thing make one component, even for a share of 1"
   expect model.components.size == 1 and model.kept_share() == 1.0
 }
 
-test "a constant column is listed, and changes nothing else" (
-  seed: u32,
-  height: Height,
-  width: Width,
-  place: u8,
-  scaling: pca.Scaling,
-) {
-  var rows = random_table(seed, height, width), names = names_for(width)
-  var expected = pca.fit(rows, names, 0.9, scaling).components
-  at = Int(place) % (width + 1)
-  names.insert(at, "fixed")
-  for edit row in rows { row.insert(at, 0.1) }
-  for edit component in expected { component.weights.insert(at, 0.0) }
-
-  model = pca.fit(rows, names, 0.9, scaling)
-  expect model.constant_columns() == ["fixed"]
-  expect model.components == expected
-}
-
-test "a table that never varies needs no components" {
-  model = pca.fit([[1.0, 2.0], [1.0, 2.0]], ["b", "a"], 0.9, each(pca.Scaling.all))
-  expect model.components.is_empty() and model.kept_share() == 1.0
-  expect model.constant_columns() == ["b", "a"]
-}
-
 test "neither the rows' order nor mirroring them changes a sign" (
   seed: u32,
   height: Height,
@@ -196,10 +173,6 @@ test "bad input is refused" {
   expect pca.fit(people, people_names, 95.0) fails :share_out_of_range
   expect pca.fit(people, ["height"], 0.9) fails :bad_row(0, :wrong_size(1, 4))
   expect pca.fit([[-1.3e308], [1.3e308]], ["a"], 0.9, :unit_variance) fails :spread_out_of_range
-}
-
-test "a variance that floats can't hold is refused" {
-  expect pca.fit([[0.0], [each(1e200, 1e-200)]], ["a"], 0.9) fails :spread_out_of_range
 }
 
 // The two variances differ by 2e-8 of themselves, so the directions are (1, 1) and (1, -1).
@@ -265,4 +238,40 @@ test "the kept share isn't over 1 when what's dropped is tiny" {
 test "a column that has a component to itself doesn't weigh over 1" {
   model = pca.fit([[0.0, 0.0, 0.0], [1e-9, 5.0, 1e-9]], ["a", "b", "c"], 0.9)
   expect model.strongest_columns(0, 1)[0].weight == 1.0
+}
+
+test "a million rows of columns that say the same thing make one component" {
+  set_time_limit(120s)
+
+  var rows = List.filled_by(1_000_000, _ => List.filled(3, 0.0))
+  rows[0] = [1.0, 3.0, 0.7]
+  model = pca.fit(rows, ["x", "y", "z"], 1.0, :unit_variance)
+  expect model.components.size == 1
+  expect model.columns[0].mean().is_near(1e-6, 1e-15)
+}
+
+type Repeats = Int where 1 <= it <= 100_000
+
+// A table of two different rows has a plain answer: it varies along the line between them.
+test "repeating rows, however often, costs no accuracy" (
+  seed: u32,
+  first_count: Repeats,
+  second_count: Repeats,
+) {
+  set_time_limit(120s)
+
+  var rng = random.new(seed)
+  (first, second) = (List.filled_by(3, _ => rng.float()), List.filled_by(3, _ => -rng.float()))
+  rows = List.filled(first_count, first) + List.filled(second_count, second)
+  model = pca.fit(rows, names_for(3), 1.0)
+
+  part = F64(first_count) / F64(rows.size)
+  line = List.filled_by(3, at => first[at] - second[at])
+  means = List.filled_by(3, at => second[at] + part * line[at])
+  square = dot(line, line)
+  variance = square * F64(first_count * second_count) / F64(rows.size * (rows.size - 1))
+  expect model.components.size == 1
+  expect_near(model.columns.map(column => column.mean()), means, 1e-15)
+  expect_near(model.components[0].weights, line.map(step => step / square.sqrt()), 2e-14)
+  expect model.components[0].variance.is_near(variance, 5e-14 * variance)
 }

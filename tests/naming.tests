@@ -1,3 +1,5 @@
+// A component's strongest columns.
+
 import pca
 import ./helpers { Height, Width, expect_near, names_for, random_table }
 

@@ -1,3 +1,5 @@
+// Projecting rows and rebuilding them.
+
 import pca
 import ./helpers { Height, Percent, Width, dot, expect_near, names_for, random_table }
 

@@ -1,3 +1,5 @@
+// Scores and poor rows. rounding.tests has their allowance for rounding.
+
 import pca
 
 // The component is the x axis, and every training row is 1 away from it. The table isn't short.

@@ -1,3 +1,5 @@
+// The baseline of a short table, which comes from holding rows out.
+
 import pca
 import random
 import ./helpers { Height, Percent, Source, Width, line_model, names_for, random_table, repeated }
