@@ -144,17 +144,20 @@ test "a scaled column that varies only in its last digits leaves the limit small
   expect model.score(rows[0]).limit < 1e-9 and model.poor_rows(rows).is_empty()
 }
 
-// `total` is 0.3 in every row, but for its last digit. The row that's scored has y = -x.
-test "a scaled column that varies only in its last digit doesn't hide a poor row" {
+// The row that's scored has y = -x.
+test "a scaled column of last digits hides no poor row, whether it's constant or barely varies" {
+  (other, is_constant) = each((0.1 + 0.2, true), (0.3 + 4e-15, false))
   rows: List<List<F64>> = [
     [-1.0, -1.0, 0.3],
-    [-1.0, -1.0, 0.1 + 0.2],
+    [-1.0, -1.0, other],
     [1.0, 1.0, 0.3],
-    [1.0, 1.0, 0.1 + 0.2],
+    [1.0, 1.0, other],
   ]
 
-  model = pca.fit(rows, ["x", "y", "total"], 0.95, :unit_variance)
-  expect model.poor_rows(rows).is_empty()
+  // If the column varies, holding out two of just four rows would lose a direction.
+  training = repeated(rows, if is_constant { 1 } else { 8 })
+  model = pca.fit(training, ["x", "y", "total"], 0.95, :unit_variance)
+  expect model.columns[2].is_constant == is_constant and model.poor_rows(rows).is_empty()
   expect model.score([2.0, -2.0, 0.3]).is_poor()
 }
 
