@@ -4,69 +4,46 @@
 
 import math
 import pca
-import random
+import ./common { ensure, hidden_factors, names_for, timed }
 
 const factor_count = 5
 
-fn made_up_table(height: Int, width: Int) -> List<List<F64>> {
-  var rng = random.new(1)
-  pulls = List.filled_by(width, _ => List.filled_by(factor_count, _ => rng.normal()))
-  List.filled_by(height, _ => {
-    factors = List.filled_by(factor_count, _ => rng.normal())
-    pulls.map(pull => 100.0 + math.dot(pull, factors) + 0.1 * rng.normal())
-  })
-}
-
-// Returns whether the model is right.
-fn time_table(height: Int, width: Int) -> Bool {
-  rows = made_up_table(height, width)
-  start = Clock.monotonic()
-  model = pca.fit(rows, List.filled_by(width, at => "c{at}"), 0.99)
-  fitted = Clock.monotonic()
-  distances = rows.map(row => model.score(row).distance)
-  Console.print(
-    "{height} x {width}: fit in {fitted - start}, scored in {Clock.monotonic() - fitted}"
-  )
+fn try_table(height: Int, width: Int) {
+  Console.print("{height} x {width}:")
+  rows = hidden_factors(height, width, factor_count, noise: 0.1, offset: 100.0)
+  (model, _) = timed("fitted", () => pca.fit(rows, names_for(width), 0.99))
+  (distances, _) = timed("scored", () => rows.map(row => model.score(row).distance))
+  ensure(model.components.size == factor_count, "the components aren't the factors")
 
   // These agree only if the directions and their variances are both right.
   measured = (math.dot(distances, distances) / F64(height)).sqrt()
-  model.components.size == factor_count
-    and measured.is_near(model.typical_distance, 1e-10)
-    and time_watch(model, rows)
-    and time_leaving_out(rows)
+  ensure(measured.is_near(model.typical_distance, 1e-10), "the typical distance isn't the rows'")
+
+  try_watch(model, rows)
+  try_leaving_out(rows)
 }
 
-// Returns whether the watch keeps its rate on its own rows, and a broken column gets the blame.
-fn time_watch(model: pca.Model, rows: [List<F64>]) -> Bool {
+// The watch has to keep its rate on its own rows, and a broken column has to get the blame.
+fn try_watch(model: pca.Model, rows: [List<F64>]) {
+  (watch, _) = timed("watch made", () => model.watch(rows, 3))
+  (alarms, _) = timed("checked", () => watch.alarming_rows(rows))
+  ensure(3 * alarms.size <= rows.size, "too many good rows raise an alarm")
+
   var broken = copy rows[0]
   broken[7] += 50.0
-  start = Clock.monotonic()
-  watch = model.watch(rows, 3)
-  made = Clock.monotonic()
-  alarms = watch.alarming_rows(rows)
-  checked = Clock.monotonic()
-  suspects = model.explain(broken, broken.size).suspects
-  Console.print("  watch made in {made - start}, checked in {checked - made}")
-  Console.print("  {suspects.size} suspects ranked in {Clock.monotonic() - checked}")
-
-  3 * alarms.size <= rows.size
-    and watch.check(broken).is_alarm()
-    and suspects[0].column == "c7"
-    and suspects[0].expected.is_near(rows[0][7], 1.0)
+  (suspects, _) = timed("suspects ranked", () => model.explain(broken, broken.size).suspects)
+  is_blamed = suspects[0].column == "c7" and suspects[0].expected.is_near(rows[0][7], 1.0)
+  ensure(is_blamed and watch.check(broken).is_alarm(), "the broken column isn't caught")
 }
 
-// Returns whether a glitch is the first to go when half of the rows do, and spoils nothing.
-fn time_leaving_out(rows: [List<F64>]) -> Bool {
+// A glitch has to be the first to go when half of the rows do, and spoil nothing.
+fn try_leaving_out(rows: [List<F64>]) {
   var glitched = copy rows
   glitched[11][7] = 9999.0
-  start = Clock.monotonic()
-  names = List.filled_by(rows[0].size, at => "c{at}")
-  model = pca.fit(glitched, names, 0.99, leave_out: rows.size / 2)
-  Console.print("  fit without {model.left_out.size} rows in {Clock.monotonic() - start}")
-
-  model.left_out.size == rows.size / 2
-    and model.left_out[0] == 11
-    and model.components.size == factor_count
+  (names, count) = (names_for(rows[0].size), rows.size / 2)
+  (model, _) = timed("fitted without half", () => pca.fit(glitched, names, 0.99, leave_out: count))
+  ensure(model.left_out.size == count and model.left_out[0] == 11, "the wrong rows were left out")
+  ensure(model.components.size == factor_count, "the glitch spoiled the model")
 }
 
 fn main() -> u8 {
@@ -74,10 +51,8 @@ fn main() -> u8 {
   height = height_text.to_int() else return usage()
   width = width_text.to_int() else return usage()
   if height < 20 or width < 20 { return usage() }
-  if time_table(height, width) { return 0 }
-
-  Log.line("the model is wrong")
-  1
+  try_table(height, width)
+  0
 }
 
 fn usage() -> u8 {

@@ -1,17 +1,11 @@
 // Checks that a common offset at most triples the time to make a watch, or to check or explain a
 // row, and that a broken column is still caught.
 
-import math
 import pca
 import random
+import ./common { Wrong, ensure, hidden_factors, names_for, timed }
 
 const epoch = 1.7e9
-
-type Wrong { what: Text }
-
-Wrong is Shown {
-  fn text(self) -> Text { @what }
-}
 
 // A table's model, and the rows that it wasn't fitted to. The last of those isn't a good row.
 type Trial { model: pca.Model, good: List<List<F64>>, row: List<F64> }
@@ -19,7 +13,7 @@ type Trial { model: pca.Model, good: List<List<F64>>, row: List<F64> }
 fn Trial.new(rows: [List<F64>], offset: F64, height: Int, share: F64) -> Trial {
   moved = rows.map(row => row.map(value => offset + value))
   Trial {
-    model: pca.fit(moved[..height], List.filled_by(rows[0].size, at => "c{at}"), share),
+    model: pca.fit(moved[..height], names_for(rows[0].size), share),
     good: copy moved[height..moved.size - 1],
     row: copy moved[moved.size - 1],
   }
@@ -30,27 +24,11 @@ fn clocks(height: Int, width: Int, jitter: F64) -> List<List<F64>> {
   List.filled_by(height, at => List.filled_by(width, _ => F64(at % 300) + jitter * rng.normal()))
 }
 
-// Each column is a fixed mix of three hidden factors, plus its own noise.
-fn sensors(height: Int, width: Int, unit: F64, noise: F64) -> List<List<F64>> {
-  var rng = random.new(1)
-  mixes = List.filled_by(width, _ => List.filled_by(3, _ => rng.normal()))
-  List.filled_by(height, _ => {
-    factors = List.filled_by(3, _ => rng.normal())
-    mixes.map(mix => unit * math.dot(mix, factors) + noise * rng.normal())
-  })
-}
-
-fn time_of(call: fn() fails pca.RowProblem | pca.WatchProblem) -> Duration {
-  start = Clock.monotonic()
-  call()
-  Clock.monotonic() - start
-}
-
 // The machine may be busy, so only a call that's slow five times running counts.
 fn compare(what: Str, call: fn(Int) fails pca.RowProblem | pca.WatchProblem) {
   for _ in 0..5 {
-    (plain, moved) = (time_of(() => call(0)), time_of(() => call(1)))
-    Console.print("  {what} in {plain}, and with the offset in {moved}")
+    (_, plain) = timed(what, () => call(0))
+    (_, moved) = timed("and with the offset", () => call(1))
     if moved <= plain * 3 { return }
   }
 
@@ -71,9 +49,10 @@ fn try_table(rows: [List<F64>], height: Int, share: F64, fault: F64) {
   var broken = copy trials[1].row
   broken[7] += fault
   is_blamed = trials[1].model.explain(broken, 1).suspects.map(suspect => suspect.column) == ["c7"]
-  if not (is_blamed and watches[1].check(broken).over.has(:surprise)) {
-    fail Wrong { what: "the broken column isn't caught" }
-  }
+  ensure(
+    is_blamed and watches[1].check(broken).over.has(:surprise),
+    "the broken column isn't caught",
+  )
 }
 
 fn main() {
@@ -81,11 +60,12 @@ fn main() {
   for (height, width) in [(1000, 60), (30, 300), (12, 3000)] {
     for noise in [1e-7, 1e-6, 1e-5, 1e-4, 1e-2] {
       for share in [0.5, 0.9] {
-        try_table(sensors(height + 6, width, 1e-4, noise), height, share, 0.01 + 100.0 * noise)
+        rows = hidden_factors(height + 6, width, 3, noise, unit: 1e-4)
+        try_table(rows, height, share, 0.01 + 100.0 * noise)
       }
     }
   }
 
-  try_table(sensors(56, 20_000, 1e-5, 1e-5), 50, 0.95, 0.001)
+  try_table(hidden_factors(56, 20_000, 3, noise: 1e-5, unit: 1e-5), 50, 0.95, 0.001)
   try_table(clocks(600, 5000, 0.001), 300, 1.0, 0.02)
 }

@@ -3,36 +3,23 @@
 
 import pca
 import random
+import ./common { ensure, names_for, timed }
 
 const height = 12
 const width = 500_000
 const time_limit = 5s
 
-type Wrong { what: Text }
-
-Wrong is Shown {
-  fn text(self) -> Text { @what }
-}
-
-fn timed<T: Owned>(what: Str, call: fn() -> T fails pca.RowProblem) -> T {
-  start = Clock.monotonic()
-  answer = call()
-  time = Clock.monotonic() - start
-  Console.print("  {what} in {time}")
-  if time > time_limit { fail Wrong { what: "that's over {time_limit}" } }
-  answer
-}
-
 // Returns the first component's columns, strongest first.
 fn try_table(kind: Str, rows: [List<F64>], names: [Text]) -> List<Text> {
   Console.print("{rows.size} x {names.size}, {kind}:")
   model = pca.fit(rows, names, 0.9)
-  strongest = timed("columns ranked", () => model.strongest_columns(0, width))
-  if strongest.size != width { fail Wrong { what: "a column is missing" } }
+  (strongest, by_weight) = timed("columns ranked", () => model.strongest_columns(0, width))
+  ensure(strongest.size == width, "a column is missing")
 
   row = List.filled_by(width, at => F64(at % 1000))
-  suspects = timed("suspects ranked", () => model.explain(row, width).suspects)
-  if suspects.size < width / 2 { fail Wrong { what: "too few suspects were ranked" } }
+  (suspects, by_surprise) = timed("suspects ranked", () => model.explain(row, width).suspects)
+  ensure(suspects.size >= width / 2, "too few suspects were ranked")
+  ensure(max(by_weight, by_surprise) <= time_limit, "a ranking took over {time_limit}")
   strongest.map(loading => loading.column)
 }
 
@@ -43,7 +30,7 @@ fn multiples(factors: [F64]) -> List<List<F64>> {
 
 fn main() {
   var rng = random.new(1)
-  names = List.filled_by(width, at => "c{at}")
+  names = names_for(width)
 
   // Each weight ties with the 100 or so after it, but is weaker than the rest of those.
   _ = try_table(
@@ -54,16 +41,15 @@ fn main() {
 
   // All but the first are within 1e-9 of 0.
   faint = List.filled_by(width, at => if at == 0 { 1.0 } else { 1e-9 * rng.float() })
-  if try_table("faint columns", multiples(faint), names) != names {
-    fail Wrong { what: "ties aren't in the table's order" }
-  }
+  ensure(try_table("faint columns", multiples(faint), names) == names, "ties are out of order")
 
   _ = try_table(
     "noise",
     List.filled_by(height, _ => List.filled_by(width, _ => rng.normal())),
     names,
   )
-  if try_table("copies", multiples(List.filled(width, 1.0)), names) != names {
-    fail Wrong { what: "ties aren't in the table's order" }
-  }
+  ensure(
+    try_table("copies", multiples(List.filled(width, 1.0)), names) == names,
+    "ties are out of order",
+  )
 }
