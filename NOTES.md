@@ -1,52 +1,56 @@
 # Notes
 
+README.md defines the terms that these rules use.
+
 ## Rules that must always hold
 1. The components are the perpendicular directions in which my table spreads most, widest first.
 2. I get the share of variation that I asked for, and no more components than that takes.
 3. A constant column is listed by name, and changes nothing about the components, measures or limits. A training row never counts as changing one.
 4. The same table gives the same model, signs and limits included, whatever order its rows are in. The same goes for a watch and its good rows.
 5. A new row is measured against the training data's centering and scaling, and never changes the model.
-6. A row that the model can't rebuild is flagged, and rounding alone never gets one flagged.
+6. Rounding alone never gets a row flagged, raises an alarm or makes a suspect. A row that the model can't rebuild is still flagged, and one coarse column never hides a fault in the others. (Coarse means in its last digits. README.md has the limit for a far wider one.)
 7. Bad input is refused with a reason. I never get a NaN or an infinity in place of an answer.
 8. At most one in N of the good rows that I gave a watch raises an alarm, and a larger N never adds an alarm.
-9. Rounding alone never raises an alarm or makes a suspect, and one coarse column never hides a fault in the others.
-10. A model that leaves rows out is exactly the one that I'd get by deleting the listed rows myself.
-11. Just as many rows are left out as I asked, and none that stays is wilder than one that went, unless they tie.
-12. Without scaling, a column that's too narrow to matter never costs me the model of the others.
+9. Just as many rows are left out as I asked, and none that stays is wilder than one that went, unless they tie. The model is exactly the one that I'd get by deleting them myself.
+10. Without scaling, a column that's too narrow to matter never costs me the model of the others.
 
 ## Other rules
-- Scoring measures how well the model describes a row. A poorly described row is one that the model can't rebuild, or that changes a constant. Being extreme doesn't itself flag a row. But the directions are estimates, so a row far enough along one is flagged, such as 100 standard deviations out after 100 noisy training rows.
+
+### Fitting
+- Variances and standard deviations are the sample ones, which divide by one less than the number of rows.
+- Components that fall short of the requested share by 1e-12 or less count as reaching it, so that rounding doesn't add one. A share of 1 gets no such slack.
+- A direction with under 1e-10 of the first one's standard deviation is rounding noise. It's never kept, even for a share of 1, and isn't in `all_shares`. So without scaling, a column that varies by 1 beside one that varies by 1e12 is rebuilt as its mean. It does count in `typical_distance`, however narrow it is, unless rounding in the wide columns swamps the rows' own distances.
+- If two components have the same variance, any perpendicular pair in their plane is as right as another. Rounding picks the pair, so the smallest change to a value can give another.
+- Weights are from -1 to 1, and `kept_share` is never over 1.
+- Weights whose sizes differ by 1e-9 or less tie. Of those that tie with the largest, the first in the table is the one that's positive. Each of the strongest columns is the first, of those not yet named, that ties with the largest that's left.
+- A constant column's constant is its mean, or its one value if they're all equal. The comparison for rounding is exact, so 1e15 and 1e15 - 10 are the same. Constant columns, and those that a row changes, are listed in the table's order.
+- A table whose columns are all constant gives a model with no components.
+- A vanishing column counts as a varying one in every rule but that for wildness, so it can make a table short, or break a tie.
+- A table is refused as `spread_out_of_range` exactly when one of these holds. If rows are left out, all three are asked of those that remain, and the first two of the whole table too.
+  - A column's standard deviation is over 1.8e308.
+  - A vanishing column gets it refused, as README.md says.
+  - A kept component's variance isn't from 2.2e-308 to 1.8e308. That only happens without scaling, when its standard deviation isn't from about 1.5e-154 to 1.3e154.
 - A short table's rows are held out like this:
   1. Take the varying columns, centered and scaled as the model does it. Sort the rows from low to high by the first column, then by the second, and so on.
   2. Deal them into three groups in turn. Equal rows go together, in one turn, unless there are only two different rows. Then they're dealt one by one.
   3. For each group, center the other two on their own mean, without scaling them again. Take as many of their leading directions as the model kept, or all that aren't noise if there are fewer. Measure how far each of the group's rows is from what that mean and those directions rebuild.
   4. `baseline_distance` is the root mean square of all the rows' distances, or `typical_distance` if that's larger.
-- A common offset at most triples the time to make a watch, or to check or explain a row.
 - A short table may take five times as long to fit as an ordinary table of its size.
-- Variances and standard deviations are the sample ones, which divide by one less than the number of rows.
-- Components that fall short of the requested share by 1e-12 or less count as reaching it, so that rounding doesn't add one. A share of 1 gets no such slack.
-- A direction with under 1e-10 of the first one's standard deviation is rounding noise. It's never kept, even for a share of 1, and isn't in `all_shares`. So without scaling, a column that varies by 1 beside one that varies by 1e12 is rebuilt as its mean. It does count in `typical_distance`, however narrow it is, unless rounding in the wide columns swamps the rows' own distances.
-- Two values are the same but for rounding when they differ by at most 1e-14 of the larger in size. That's compared exactly, so 1e15 and 1e15 - 10 are the same.
-- A table whose columns are all constant gives a model with no components.
-- Weights whose sizes differ by 1e-9 or less are tied.
-- If two components have the same variance, any perpendicular pair in their plane is as right as another. Rounding picks the pair, so the smallest change to a value can give another.
-- A column *vanishes* if it varies, with a standard deviation under 2.2e-308. It counts as a varying column in every rule here but that for wildness, so it can make a table short, or break a tie.
-- A table is refused as `spread_out_of_range` exactly when one of these holds. If rows are left out, all three are asked of those that remain, and the first two of the whole table too.
-  - A column's standard deviation is over 1.8e308.
-  - A column vanishes, and either the table is scaled or every varying column vanishes.
-  - A kept component's variance isn't from 2.2e-308 to 1.8e308. That only happens without scaling, when its standard deviation isn't from about 1.5e-154 to 1.3e154.
-- A score's limit is never below what rounding could explain, which is just what a watch allows for in distance. See "Rounding".
-- A row is `too_large` to score if its distance overflows, or a centered and scaled value or a coordinate does on the way there. A limit stops at the largest float.
-- A score's `changed_constants` are in the table's order.
 
 ### Leaving rows out
-- A row's *wildness* is the most standard deviations that any of its values is from its column's mean. Those are worked out once, from the whole table, whatever the scaling. Columns that are constant or vanish in the whole table don't count, and if there are no others, it's 0.
+- Columns that are constant or vanish in the whole table don't count toward wildness, and if there are no others, it's 0.
 - Rows go one at a time. Those whose wildness is at least 0.999999 of the largest that's left tie, and the lowest of them goes: by the first varying column, then by the second, and so on. If those are all equal, the bits of the whole rows decide, and of identical rows, the first in the table goes.
-- The rows that went are listed wildest first, with ties in the table's order. So their values only matter when the count splits a tie between different rows.
-- The rows that remain are the training rows, and every other rule here that speaks of a fit's table means them.
+- Listed rows that tie are in the table's order. So their values only matter when the count splits a tie between different rows.
+- The rows that remain are the training rows, and every other rule here that speaks of a fit's table means them. A row that went is scored like any new one.
 - A fit's refusals are tried in this order: the whole table, the count, the share, and then the spread. A count that leaves under two rows is `too_few_rows`, with the number that remain. A table that had under two to begin with gives its own size, whatever the count.
 
+### Scoring
+- Being extreme doesn't itself make a row poor. But the directions are estimates, so a row far enough along one is flagged, such as 100 standard deviations out after 100 noisy training rows.
+- A row is `too_large` to score if its distance overflows, or a centered and scaled value or a coordinate does on the way there. A limit stops at the largest float.
+- `poor_rows` and `alarming_rows` list positions in order, or name the first row that they can't measure.
+
 ### Explaining and watching
+- With n good rows and a rate of one in N, each limit is the k-th largest of their values, counting repeats, where k is (n + 1) / (3N), rounded down.
 - A column's *freedom* is 1 minus the sum of its squared weights. With 1e-9 or less, it's rebuilt whole, and its surprise is 0.
 - A column's *usual loss* is the largest of:
   - the root mean square of the training rows' losses there, leaving out the directions that are rounding noise;
@@ -55,6 +59,7 @@
 - Each suspect is the first in the table, of those not yet named, whose surprise is at least 0.999999 of the largest that's left.
 - A row that's `too_large` to score is too large to explain or check, and so is one whose reach overflows. An explanation is also refused if the surprise or the expected value of a suspect that it lists overflows, or that value does while it's centered and scaled. So a count of 0 may succeed where 1 doesn't. A watch refuses a row whose largest surprise overflows.
 - A watch's refusals are tried in this order: N, the number of good rows, and then each row. A row that can't be measured is refused for that, even if it changes a constant too.
+- A common offset at most triples the time to make a watch, or to check or explain a row.
 
 ### Rounding
 The allowances have two ingredients, which are in the distance's units, and leave out constant columns. A row's *noise* is 1e-10 of a centered training row's typical length (the root mean square), plus 1e-10 of the centered row's. Its *last digits* are a change in each value of 4.4e-16 of itself.

@@ -1,8 +1,10 @@
 # pca
 
-Principal component analysis for Stet programs. It finds the few directions that explain most of a table's variation, and gives you a model that compresses rows, rebuilds them, names each direction's strongest columns and flags rows that don't fit. It can also watch rows at a rate of false alarms that you choose, and name the columns to blame.
+This package does principal component analysis for Stet programs. Wide tables often have many columns that say nearly the same thing, and it finds the few directions, or *components*, that explain most of their variation. You get a model that compresses rows, rebuilds them and flags those that don't fit. It can also watch new rows at a rate of false alarms that you choose, and name the columns to blame.
 
-Add it to a program with `stet add PATH_TO_THIS_FOLDER stats/pca`, and then:
+## A first model
+
+Add the package to a program with `stet add PATH_TO_THIS_FOLDER stats/pca`. Then give `fit` your rows, the columns' names and the share of the variation to keep.
 
 ```stet
 import stats/pca
@@ -27,72 +29,17 @@ fn main() {
 }
 ```
 
-demo/main.stet is a longer example, which spots a weather station's broken thermometer and says what it should have read. Build it with `stet build demo/main.stet -o tmp/demo`, and run `tmp/demo`.
+The model keeps the fewest components that reach the share, which has to be above 0 and at most 1. Use `:unit_variance` when the columns are in different units. The default, `:center_only`, leaves them in their own. A new row needs a value for every column, and is centered and scaled as the training rows were.
 
-## Calls
+A row's *distance* is how far it is from its rebuilt self. The row is *poor* if it changes a column that was constant in training, or if its distance is more than a tolerance, 3 by default, times `model.baseline_distance`. For most tables, that's `model.typical_distance`, the root mean square of the training rows' distances.
 
-| Call | What it gives |
-|-|-|
-| `fit(rows, names, share, scaling, leave_out)` | A `Model` with the fewest components that reach `share`, which is above 0 and at most 1. `scaling` is `:center_only` (the default) or `:unit_variance`. `leave_out` is how many of the wildest rows to leave out, 0 by default. |
-| `model.left_out` | The positions of the rows that were left out, wildest first. |
-| `model.components` | Each kept component's `variance`, `share` and `weights`, largest variance first. There's a weight for each column, and the largest in size is positive. In a tie, that's the first of them. |
-| `model.kept_share()`, `model.all_shares` | The share that was kept, and the share of every direction, for a scree plot. |
-| `model.columns` | Each column's `name`, `mean()`, `scale` and `is_constant`. |
-| `model.constant_columns()` | The names of the constant columns, which were set aside. |
-| `model.strongest_columns(index, count)` | The `count` columns that weigh most in `components[index]`, with their weights. |
-| `model.typical_distance`, `model.baseline_distance` | How far the training rows typically are from their rebuilt selves, and the distance that a tolerance multiplies. |
-| `model.project(row)` | The row's coordinate along each component. |
-| `model.rebuild(coordinates)` | A whole row in the table's own units. |
-| `model.score(row, tolerance)` | The row's `distance` from its rebuilt self, the `limit` for that, its `changed_constants`, and `is_poor()`. |
-| `model.poor_rows(rows, tolerance)` | The positions of the rows whose score is poor. |
-| `model.explain(row, count)` | The row's `distance`, `changed_constants` and `reach`, and up to `count` `suspects`, each with its `column`, `surprise` and `expected` value. |
-| `model.watch(good_rows, one_in)` | A `Watch` that raises about one false alarm in `one_in` good rows, or fewer. Its `limits` are a `distance`, a `reach` and a `surprise`. |
-| `watch.check(row)` | The row's three `measures`, the list of those that are `over`, its `changed_constants`, and `is_alarm()`. |
-| `watch.alarming_rows(rows)` | The positions of the rows that raise an alarm. |
+A table needs a column, two rows, distinct names and finite values, so fill in missing ones first. Bad input fails with a `TableProblem`, a `RowProblem` or a `WatchProblem`, which prints as a message such as `row 4: expected 3 values, but found 2`. One bad row fails a whole call on many rows. A component index that's out of range, a negative count, or a tolerance that's negative or not finite is the caller's bug, and panics.
 
-A row always has a value for every column, constant ones included, and is centered and scaled as the training rows were.
+demo/main.stet is a longer example, which spots a weather station's broken thermometer. Build it with `stet build demo/main.stet -o tmp/demo`, and run `tmp/demo`.
 
-A column is constant if its lowest and highest values are the same but for rounding, which means that they differ by at most 1e-14 of the larger in size. Its constant is its mean, which `rebuild` gives back. A new row changes it unless its value and that constant are the same but for rounding. This has two limits:
-- Only 0 is the same as 0, so a column that's 0 but for rounding, such as 0 and 1e-17, still varies. Round it first.
-- Real values that agree this closely, such as 1e15 and 1e15 + 8, are set aside. Subtract their common part first.
+## Watching new rows
 
-A varying column *vanishes* if its standard deviation is under 2.2e-308, as in the far tail of a simulated peak. It isn't listed as constant, and without scaling, you still get the model of the other columns. The table is refused as `spread_out_of_range` if you ask for scaling, or if no other kind of column varies.
-
-A row is poor if it changes a constant column, or if its distance is more than `tolerance` (3 by default) times `model.baseline_distance`. For most tables that's `model.typical_distance`, the root mean square of the training rows' distances.
-
-A table is *short* if it has three rows or more, but fewer than ten for each varying column. Its model fits its own rows much better than new ones. So `fit` holds out a third of the rows at a time, and the baseline is how far they typically lie from a model of the rest, or `typical_distance` if that's larger. NOTES.md has the exact rule. It's weak in these places:
-- Two thirds of the rows make a worse model than all of them, so the limit tends to be high, and can pass a poor row. That's worst when the model keeps more components than two thirds of the rows can show, and leaves few directions out, as a share of 1 does for a square table, or two components do for four rows. Fitted to 100 rows of 100 columns for a share of 1, a model passes most rows that have ten times the noise.
-- One training row that's unlike the others raises the limit for every row.
-- Rows that are nearly copies of each other, but not equal, land in different groups and vouch for each other, so good rows may still be flagged. The same goes for a table with just two different rows, or one that's long only because its rows are repeated.
-- The scales come from the whole table. With scaling and only three rows, they're rough enough to get nearly half of the good rows flagged.
-
-In those cases, choose the tolerance by scoring good rows that you left out of training, or make a watch from them.
-
-`fit`, `poor_rows` and `alarming_rows` fail with a `TableProblem`, `watch` with a `WatchProblem`, and the calls on one row with a `RowProblem`. They all print as a message, such as `row 4: expected 3 values, but found 2`. A table needs a column, two rows, distinct names and finite values, so fill in missing ones first. A component index that's out of range, a negative count, or a tolerance that's negative or not finite, is the caller's bug, and panics.
-
-## Leaving out wild rows
-
-A few glitches, such as a logger's 9999 in place of a reading, can spoil a model. Give `fit` a count of rows to leave out.
-
-```stet
-fn fit_without_glitches(rows: [List<F64>], names: [Text]) -> pca.Model {
-  model = pca.fit(rows, names, 0.95, leave_out: 10)
-  Console.print("Left out rows {model.left_out}")  // Positions in `rows`, wildest first.
-  model
-}
-```
-
-A row's *wildness* is the most standard deviations that any of its values is from its column's mean, with or without scaling. Constant and vanishing columns don't count. Just that many rows go, even if some of them are good. The rest are the training rows, so the model is the one that you'd get by deleting the listed rows yourself, and a row that went is scored like any new one.
-
-**A huge glitch can hide a smaller one in its column.** Means and standard deviations are worked out once, from the whole table. So a 9999 makes its column's deviation so large that a 50 there looks tame, and good rows may go before it. To find that one, delete the listed rows, and fit what's left with a count again.
-
-Rows whose wildness is within a millionth of the largest that's left tie, and are listed in the table's order. If the count only has room for some of them, those with the lowest values go, comparing the first varying column first. That way, the order of your rows never changes the model.
-
-The whole table is checked first, so a NaN is refused even in a row that would have gone. A count that leaves fewer than two rows is refused as `too_few_rows`, with the number that remain. A value such as 1e300 can be left out, as long as its column's standard deviation fits a float.
-
-## Watching rows
-
-A score misses one bad sensor among hundreds, and a row that's far out along a component. A watch catches both.
+A score misses one bad sensor among hundreds, and a row that's far out along a component. A watch catches both. It takes its limits from rows that you know are good.
 
 ```stet
 fn print_alarms(model: pca.Model, good_rows: [List<F64>], new_rows: [List<F64>]) {
@@ -108,77 +55,101 @@ fn print_alarms(model: pca.Model, good_rows: [List<F64>], new_rows: [List<F64>])
 }
 ```
 
-**The rate is for good rows that weren't used in training, and are like those to come.** A model fits its own training rows too well, so limits from those are too low. If the source drifts, make a new watch. The rate is also an average over the good rows that you might have drawn, so the more you give, the surer it is.
+**Clean the good rows first, because glitches among them blind the watch.** A single 9999 can raise a limit so far that real faults pass, and nothing warns you.
 
-A watch has three measures:
-- *Distance* is as in a score.
-- *Reach* is the length of the row's coordinates, each divided by its component's standard deviation.
-- *Surprise* is the largest of the columns' surprises. A column's is how far the row is from its rebuilt self there, divided by how far rows usually are. NOTES.md has the exact rule.
+The good rows should be like those to come, and shouldn't be the training rows, which a model fits too well. If the source drifts, make a new watch. For one false alarm in N, N has to be 2 or more, and it takes at least 3N - 1 good rows, none of which may change a constant. The rate is an average over the rows that you might have drawn, so the more you give, the surer it is.
 
-With n good rows and a rate of one in N, each limit is the k-th largest of their values, where k is (n + 1) / (3N), rounded down. So N has to be 2 or more, and there have to be at least 3N - 1 good rows. Each has to be measurable, and keep the constants. A row raises an alarm if it changes a constant, or if a measure is over its limit by more than rounding could explain.
+A row raises an alarm if it changes a constant, or if one of three measures is over its limit by more than rounding could explain:
+- Its *distance* is the same as in a score.
+- Its *reach* is the length of its coordinates, each divided by its component's standard deviation.
+- Its *surprise* is the largest of any column's, which is how far the row is from its rebuilt self there, divided by how far rows usually are.
 
-A row's suspects are the columns whose surprise is above 0, largest first. Even a good row has some, so look at how large the surprise is. A suspect's expected value is the one that makes the distance least while the other columns stay as they are. A column that the components rebuild whole is never a suspect, so a fault there only shows in the reach.
+`explain` lists as *suspects* the columns whose surprise is above 0, largest first. Even a good row has some, so look at how large the surprise is. A suspect's expected value is the one that makes the distance least while the other columns stay as they are.
 
-A loss that the values' last digits could explain makes no suspect. With more than 16 varying columns, that allowance is a little rough, and errs toward no suspect. If more than 16 are far coarser than the rest, as times in nanoseconds can be, they may excuse a fault the size of their last digits in a fine column. Subtract their common part first.
+## Leaving out wild rows
 
-## Speed
+A few glitches, such as a logger's 9999 in place of a reading, can spoil a model. Give `fit` a count of rows to leave out.
 
-The singular value decomposition is a pivoted QR followed by Jacobi rotations, on one core. It takes about a second for 100,000 rows of 100 columns, 9 seconds for 300 rows of 20,000, and 11 seconds for 1,000 of 1,000. The time grows with the longer side times the square of the shorter. bench/main.stet times any size.
+```stet
+fn fit_without_glitches(rows: [List<F64>], names: [Text]) -> pca.Model {
+  model = pca.fit(rows, names, 0.95, leave_out: 10)
+  Console.print("Left out rows {model.left_out}")  // Positions in `rows`, wildest first.
+  model
+}
+```
 
-The last two are short tables, which take three more decompositions, and so about two to four times as long as one. The factor can be larger for columns that are exactly unrelated, whose first decomposition is unusually quick.
+A row's *wildness* is the most standard deviations that any of its values is from its column's mean in the whole table, with or without scaling. Just that many of the wildest rows go, even if some are good, and you get the model of the rest. Two rows have to remain, and a NaN is refused even in a row that would have gone.
 
-If the columns' widths differ by over a thousand times, and nothing but rounding noise is dropped, `typical_distance` takes a pass over the rows. That can add half to a fit's time.
+## Calls
 
-Leaving rows out takes another pass over the table, a sort and a copy of it, whatever the count. That adds about half a second for 100,000 rows of 100 columns, and under a second for a million rows of 3. A count of 0 adds nothing.
+| Call | What it gives |
+|-|-|
+| `fit(rows, names, share, scaling, leave_out)` | A `Model`. The last two arguments are optional. |
+| `model.components` | Each kept component's `variance`, `share` and `weights`, largest variance first. There's a weight for each column, and the largest in size is positive. |
+| `model.kept_share()`, `model.all_shares` | The share that was kept, and the share of every direction, for a scree plot. |
+| `model.columns` | Each column's `name`, `mean()`, `scale` and `is_constant`. |
+| `model.constant_columns()` | The names of the constant columns, which were set aside. |
+| `model.strongest_columns(index, count)` | Up to `count` varying columns that weigh most in `components[index]`, with their weights. |
+| `model.project(row)` | The row's coordinate along each component. |
+| `model.rebuild(coordinates)` | A whole row in the table's own units. |
+| `model.score(row, tolerance)` | The row's `distance`, the `limit` for that, its `changed_constants`, and `is_poor()`. |
+| `model.poor_rows(rows, tolerance)` | The positions of the poor rows. |
+| `model.explain(row, count)` | The row's `distance`, `changed_constants` and `reach`, and up to `count` `suspects`, each with its `column`, `surprise` and `expected` value. |
+| `model.watch(good_rows, one_in)` | A `Watch`, whose `limits` are a `distance`, a `reach` and a `surprise`. |
+| `watch.check(row)` | The row's three `measures`, those that are `over`, its `changed_constants`, and `is_alarm()`. |
+| `watch.alarming_rows(rows)` | The positions of the rows that raise an alarm. |
 
-`strongest_columns` ranks all of 500,000 columns in about half a second, and `explain` ranks as many suspects in about the same. Checking a row against a watch takes about three times as long as scoring it, however large and close the values are. bench/ranking.stet times the rankings, and bench/offsets.stet times wide tables with and without a common offset.
+## Limits, and what to do about them
 
-## What's proved, and what's tested
+### Faults that can be missed
+- **Without scaling, a far wider column hides faults in the others.** Beside times in nanoseconds, a reading of 2,000 in place of 20 can pass for rounding, and even a share of 1 can lose a narrow column. Scale the table and use a watch, or drop the wide column.
+- **A model with a component for every varying column scores any fault in them as good.** That can happen at a share of 0.95, and such a model needs a watch. Likewise, a column that the components rebuild whole is never a suspect, and a fault there only shows in the reach.
+- **A column that seldom moves can blind a scaled watch,** since its rare state looks like a glitch among the good rows. A count of rows to leave out can also take that state away, and then it counts as changing a constant. Keep such a column out of the table, and check it by itself.
+- **More than 16 very coarse columns can excuse a small fault in a fine one.** Beyond 16 columns, the allowance for last digits is rough and errs toward no suspect, so it may pass a fault the size of the coarse ones' last digits. Subtract their common part first.
 
-The proofs cover the decisions: what's refused, kept, listed and flagged. They take the numbers behind those as the package works them out, so **it's only tested that the components are the right ones**. Each rule below is proved for calls that don't panic, and says where its proof stops.
+### Glitches that a count can miss
+- **A frequent glitch can hide,** because it widens its own column's deviation until good rows look wilder. Delete the rows with a known marker, such as 9999, yourself, and look at what `left_out` lists.
+- **A huge glitch can hide a smaller one in its column** in the same way. Delete the listed rows, and fit what's left with a count again.
 
-**Fitting**
+### Suspects that can mislead
+- **With just one direction left out, the suspects tie,** and the first needn't be the broken one. Ask for several, and if their surprises are equal, check them all.
+- **The expected value of a column that's unrelated to the others can be far outside its range.** Compare it with that range before you use it as a reading.
 
-If rows are left out, the table here is the rows that remain.
-- `fit` refuses a bad table or share, with a reason that's true of it.
-- It refuses a good one only as `spread_out_of_range`, and exactly when a column's standard deviation overflows, a column vanishes and the table is scaled, only vanishing columns vary, or a kept component's variance is outside the range in NOTES.md. Without scaling, a column whose variance overflows counts too. Working out those deviations and variances is only tested. So is the fact that a table of ordinary numbers is always accepted, and that a narrow column leaves the others' components as they were.
-- A column is set aside and listed exactly when its lowest and highest values are the same but for rounding. It then has a weight of 0 in every component, `rebuild` gives its constant back exactly, and a new row's value there doesn't affect `project`. If its values are all equal, the constant is that value. That it's otherwise their mean is only tested.
-- No component's `variance` is larger than the one before it, and the same goes for `all_shares`. That each is the true variance along its weights is only tested.
-- Given the directions' shares, the model keeps the fewest leading ones that reach the requested share to within 1e-12, or all of them for a share of 1. Working out those shares is only tested, and so is which directions get one. Those with under 1e-10 of the first one's standard deviation are dropped as noise, so without scaling, even a share of 1 can lose a narrow column.
-- In each component, the first weight that's within 1e-9 of the largest in size isn't negative. That it isn't 0 either is only tested.
-- Every weight is from -1 to 1, and `kept_share` is never over 1.
-- `baseline_distance` is `typical_distance` unless the table is short, and then it's the larger of that and the held-out rows' distance. Working out those two is only tested, and so is how many good or noisy rows get flagged.
+### Tables with few rows
+A table is *short* if it has three rows or more, but fewer than ten for each varying column. Its model fits its own rows much better than new ones, so `fit` takes the baseline from holding out a third of them at a time. That's only an estimate:
+- The limit tends to be high, and can pass a poor row. That's worst when the model keeps more components than two thirds of the rows can show, and leaves few directions out, as with two components for four rows. Fitted to 100 rows of 100 columns for a share of 1, it passes most rows that have ten times the noise.
+- One training row that's unlike the others raises the limit for every row.
+- Rows that are nearly copies vouch for each other, so good rows may be flagged. The same goes for a table with just two different rows, or one that's long only because its rows are repeated.
+- With scaling and only three rows, the scales are rough enough to get nearly half of the good rows flagged.
 
-**Leaving rows out**
+In those cases, choose the tolerance by scoring good rows that you kept out of training, or make a watch from them.
 
-These take the rows' wildnesses as given. Working those out is only tested, and so is which rows go when the count splits a tie.
-- A bad table or share is refused, with a reason that's true of the whole table. For a good table, a count that leaves under two rows is refused as too few, with the number that remain.
-- Anything else is refused only as `spread_out_of_range`, and exactly when a fit of the remaining rows is, or when in the whole table a column's standard deviation overflows, a column vanishes and the table is scaled, or only vanishing columns vary.
-- Just as many different rows are listed as you asked. No row that stays, or is listed later, is wilder than a listed one, unless they tie.
-- Listed rows that tie with the wildest that's left are in the table's order.
-- Apart from `left_out`, the model is exactly the one that you'd get by deleting the listed rows yourself.
+### Very close, small or large numbers
+Two values are *the same but for rounding* if they differ by at most 1e-14 of the larger in size. A column is constant if its lowest and highest values are, and a new row changes it unless its value and the column's mean are.
+- Only 0 is the same as 0, so a column of 0 and 1e-17 still varies. Round it first.
+- Real values that agree this closely, such as 1e15 and 1e15 + 8, are set aside. Subtract their common part first.
 
-**Using a model**
-- `strongest_columns` gives `count` different columns that varied, or all of them if there are fewer, each with its own weight. Each is the first in the table, of those not yet named, whose weight is within 1e-9 of the largest that's left.
-- `project`, `rebuild` and `score` refuse input of the wrong size, or with a NaN or an infinity, and refuse anything else only as `too_large`. `score` does that exactly when working out the distance overflows, whatever the tolerance is. When the other two do is only tested, and so is which reason any of them gives for bad input. `project` and `rebuild` return the right number of values.
-- Each of `project`'s coordinates is a component's weights times the row, over the varying columns, as the model centers and scales them. A score's `distance` is the length of what projecting and rebuilding loses from that centered row. The arithmetic of centering, scaling, rebuilding and lengths is only tested.
-- A score's `changed_constants` are just the constant columns in which the row's value and the constant aren't the same but for rounding, in the table's order.
-- A row is poor exactly when it changes a constant or its `distance` is over its `limit`. That limit is the larger of `tolerance` times `baseline_distance` and an allowance for rounding, up to the largest float. Working out the allowance is only tested, and the proof would allow one of any size. So it's only tested that rounding alone flags nothing, that a watch allows for the same in distance, and that the allowance is small enough to let a poor row be flagged.
-- `poor_rows` gives exactly the rows whose score is poor, once each and in order. It fails only if a row can't be scored, and names such a row.
+A varying column *vanishes* if its standard deviation is under 2.2e-308, as in the far tail of a simulated peak. You still get the model of the other columns, unless you ask for scaling or no other kind of column varies. Then the table is refused as `spread_out_of_range`, as it is when a float can't hold a column's standard deviation or a kept component's variance. Drop that column or change its units. A row with a value such as 1e300 can be left out by a count, as long as its column's standard deviation fits.
 
-**Explaining and watching**
+### Speed
+A fit runs on one core, and its time grows with the table's longer side times the square of its shorter. It takes about a second for 100,000 rows of 100 columns, 9 seconds for 300 rows of 20,000, and 11 seconds for 1,000 of 1,000. The last two are short tables, which take two to four times as long as others, or more if their columns are exactly unrelated. Columns whose widths differ by over a thousand times can add half to a fit's time. Leaving rows out adds about half a second for 100,000 rows of 100 columns, and under a second for a million rows of 3, whatever the count.
 
-These take a row's reach, its columns' surprises and the largest of those as given. Working them out is only tested, and so are expected values and the allowances for rounding. So it's only tested that rounding alone raises no alarm and makes no suspect, that a row that's well over a limit does raise one, and how often new good rows do.
-- `explain` and `check` refuse a row of the wrong size, or with a NaN or an infinity, and anything else only as `too_large`. When they do that is only tested. Their distance and changed constants are the score's.
-- There are `count` suspects, or as many as have a surprise above 0. Each is the first varying column in the table, of those not yet named, whose surprise is within a millionth of the largest that's left.
-- `watch` succeeds exactly when N is 2 or more, there are 3N - 1 good rows or more, and each can be measured and keeps the constants. If N is too small, or there are too few rows, it says so. That it names the first bad row, and what's wrong with it, is only tested.
-- Each limit is the k-th largest of the good rows' values, counting repeats.
-- A row that changes a constant raises an alarm. Any other does only if a measure is above its limit, and no measure that's within its limit is listed as over.
-- `alarming_rows` gives exactly the rows that raise an alarm, once each and in order. It fails only if a row can't be checked, and names such a row.
-- At most one in N of a watch's own good rows raises an alarm, and with the same good rows, a larger N never adds an alarm for any row.
+Checking a row against a watch takes about twice as long as scoring it, and ranking 500,000 columns or suspects takes about half a second. bench/main.stet times a table of any size.
 
-Checked on every call: that no surprise or wildness that's ranked is negative, that measures, suspects' numbers, variances, coordinates, rebuilt rows and scores are finite, and that no singular value is negative, which the proof of the order relies on. `fit` also checks that the constant of unequal values is within their range, and the same as each but for rounding. Given that check, it's proved that no training row changes a constant column.
+## What's proved, and what's only tested
 
-Only tested, besides what's named above: that the components are perpendicular unit vectors in the directions of greatest spread, that a constant column changes nothing else about them or about measures and limits, that the order of the training or good rows changes nothing, that the model's other numbers are finite, the order of `constant_columns`, the value of `kept_share`, and that no good input causes a panic. The tests compare the arithmetic with a 50-digit reference, with a plain covariance matrix, with plain versions of holding rows out and of finding the wildest, and with matrices whose answers are known. They try generated tables with ties, repeated rows and columns, and numbers from 5e-324 to 1.7e308, and values on each side of the thresholds in NOTES.md.
+The proofs cover the decisions: what's refused, kept, listed and flagged. They hold for calls that don't panic, and take the numbers behind those decisions as the package works them out. So **it's only tested that the components are the right ones**.
 
-NOTES.md has the choices that SPEC.md left open.
+**Fitting.** It's proved that a bad table or share is refused with a true reason, and a good one only when its spread is out of range. The model keeps the fewest leading components whose shares reach yours to within 1e-12, in order of variance, and no component's strongest weight is negative. A column is set aside exactly when it's constant, and then it has no weight, doesn't affect `project` and is rebuilt as its constant. Only a short table's baseline differs from the typical distance, and it's never lower. Working out the deviations, variances, shares, means and those two distances is only tested, and so is which directions are dropped as noise.
+
+**Leaving rows out.** It's proved that just as many rows go as you asked, that none that stays is wilder unless they tie, and that the model is exactly the one that you'd get by deleting them yourself. Working out wildness is only tested, and so is which rows go when the count splits a tie.
+
+**Using a model.** It's proved that a row of the wrong size, or with a NaN or an infinity, is refused, and that any other is only refused as too large. Coordinates and distances use the training rows' centering and scaling, and the strongest columns come in order of weight. A row is poor exactly when it changes a constant or is over its limit, and `poor_rows` lists just those rows. The limit is the larger of the tolerance times the baseline and an allowance for rounding, and the proof would allow one of any size. So it's only tested that rounding flags nothing, and that a row that's well off is flagged. The arithmetic of centering, rebuilding and lengths is only tested too.
+
+**Watching.** It's proved that a watch is only refused for its N or its good rows, that at most one in N of those rows raises an alarm, and that a larger N never adds one. A row that changes a constant raises an alarm, and any other only does if a measure is above its limit. `alarming_rows` lists just those rows, and suspects come in order of surprise. Working out reach, surprises and expected values is only tested. So it's only tested that rounding raises no alarm and makes no suspect, that a row that's well over a limit does raise one, and how often new good rows do.
+
+Every call checks that the coordinates, rebuilt rows, scores, measures, suspects and variances that it returns are finite, and that no singular value is negative, nor any surprise or wildness that it ranks. `fit` also checks that a constant is the same as each of its column's values but for rounding. Given that check, it's proved that no training row changes a constant.
+
+Everything else is only tested, including that the order of the rows changes nothing, that a constant column changes no other result, that ordinary numbers are never refused, and that no good input causes a panic. The tests compare the arithmetic with a 50-digit reference, with plain versions of the rules and with matrices whose answers are known. They also draw tables with ties, repeats and numbers from 5e-324 to 1.7e308.
+
+`stet prove --list-claims` prints the exact claims, and NOTES.md has the finer rules, such as those for ties and rounding.
