@@ -38,22 +38,26 @@ pub spec fn is_next(values: [F64], ranked: [Int], at: Int, tie: Tie) -> Bool {
     }
 }
 
+// Whether `ranked` is the positions of the `count` largest values, or of all of them. It may only
+// stop short if zeros are dropped, and nothing else is left.
+pub spec fn is_ranking(ranked: [Int], values: [F64], count: Int, tie: Tie, zeros: Zeros) -> Bool {
+  most = min(count, values.size)
+  (every place, at in ranked { is_next(values, ranked[..place], at, tie) }) and match zeros {
+    :ranked => ranked.size == most
+    :dropped => ranked.size <= most
+      and (every at in ranked { values[at] > 0.0 })
+      and (ranked.size == most or every at, value in values { ranked.has(at) or value == 0.0 })
+  }
+}
+
 // Returns the positions of the `count` largest values, largest first, or of all of them if there
-// are fewer. Of those that tie with the largest that's left, the first comes next.
+// are fewer. Of those that tie with the largest that's left, the first comes next. It's inlined so
+// that a caller doesn't pay for the options.
 pub inline fn largest_first(values: [F64], count: Size, tie: Tie, zeros: Zeros) -> List<Int> {
   proved require every value in values { value >= 0.0 }
   proved require zeros is :ranked or tie is :relative  // Or a 0 could get a place by a tie.
 
-  claim every place, at in result { is_next(values, result[..place], at, tie) }
-
-  // It only stops short if zeros are dropped, and nothing else is left.
-  spec most = min(count, values.size)
-  claim match zeros {
-    :ranked => result.size == most
-    :dropped => result.size <= most
-      and (every at in result { values[at] > 0.0 })
-      and (result.size == most or every at, value in values { result.has(at) or value == 0.0 })
-  }
+  claim is_ranking(result, values, count, tie, zeros)
 
   wanted = min(count, values.size)
   var left = Peaks.new(values), ranked = List<Int>()
@@ -96,6 +100,8 @@ pub inline fn largest_first(values: [F64], count: Size, tie: Tie, zeros: Zeros) 
 // Returns the positions of the `count` largest values that are above 0, largest first.
 pub fn largest_above_zero(values: [F64], count: Size) -> List<Int> {
   require values.all(value => value >= 0.0)
+
+  claim is_ranking(result, values, count, :relative, :dropped)
 
   largest_first(values, count, :relative, :dropped)
 }
