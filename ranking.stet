@@ -61,8 +61,9 @@ pub inline fn largest_first(values: [F64], count: Size, tie: Tie, zeros: Zeros) 
 
   wanted = min(count, values.size)
   var left = Peaks.new(values), ranked = List<Int>()
-  while ranked.size < wanted {
-    invariant ranked.size <= wanted
+  if zeros is :ranked { ranked.reserve(wanted) }
+  for done in 0..wanted {
+    invariant ranked.size == done
     invariant left.values().size >= values.size and every at, value in left.values() {
       value == if at >= values.size or ranked.has(at) { cleared } else { values[at] }
     }
